@@ -1,0 +1,16 @@
+# Notes
+
+## Open questions
+- **May a step that a crash interrupted be finished afterward?** The spec says that it "stays incomplete". Here it stays so until its missing readings are logged, and then it counts. The specimen can't be taken back to that step once it's demagnetized further, so refusing would lose the step for good.
+- **What of a reading that reached the disk just before a crash, but whose confirmation was never shown?** No program can tell it from a confirmed one, so it's replayed. Running the same command again is safe, and doesn't log it twice.
+- **Does each step need a background of its own?** Here it does, since a holder's moment drifts over days. One is never carried over from another step or specimen.
+- **Are readings already in the specimen's axes?** The spec asks for a plain mean, so nothing is rotated by holder position, and no unit is assumed.
+- **How many positions has the holder?** The spec says "several", so the technician gives the number when starting a specimen's run.
+
+## Rules that must always hold
+1. A reading that was confirmed to me is never lost, changed, doubled or reordered, whatever crashes. One that was refused is never kept.
+2. I never see a step listed or exported unless every holder position and its background were read.
+3. Every step that I did finish is listed and exported, once.
+4. A step's moment is the mean of its position readings minus its background, component by component. No other step's or specimen's readings affect it.
+5. A slip of mine can't silently overwrite a reading.
+6. If the journal is damaged, I'm told, and not given part of it as if it were all.
