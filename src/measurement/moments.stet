@@ -1,0 +1,49 @@
+// Magnetic moments, and the arithmetic that turns a step's readings into its result.
+pub module
+
+// No magnet comes near this in any unit: the Earth is 8e25 emu. Without a limit, a sum of readings
+// could overflow to infinity.
+const max_component = 1e30
+
+// A magnetic moment in the specimen's axes, in whatever unit the instrument gives.
+pub data Vector { x: F64, y: F64, z: F64 }
+pub Vector is vector
+
+// A moment as it came off the instrument.
+pub type Raw = Vector where is_in_range(it)
+
+pub fn is_in_range(moment: Vector) -> Bool {
+  moment.x.abs() <= max_component
+    and moment.y.abs() <= max_component
+    and moment.z.abs() <= max_component
+}
+
+spec fn total(values: [F64]) -> F64 {
+  last = values.last() else return 0.0
+  total(values[..values.size - 1]) + last
+}
+
+// The spec's rule for one component, in floating point.
+spec fn mean_minus(values: [F64], background: F64) -> F64 {
+  total(values) / F64(values.size) - background
+}
+
+// Returns the mean of the readings, with the background subtracted.
+pub fn corrected(readings: [Raw], background: Raw) -> Vector {
+  require readings.size > 0
+
+  claim identical(result.x, mean_minus(readings.map(reading => reading.x), background.x))
+  claim identical(result.y, mean_minus(readings.map(reading => reading.y), background.y))
+  claim identical(result.z, mean_minus(readings.map(reading => reading.z), background.z))
+
+  var sum = Vector { x: 0.0, y: 0.0, z: 0.0 }
+  for at, reading in readings {
+    invariant identical(sum.x, total(readings[..at].map(each => each.x)))
+    invariant identical(sum.y, total(readings[..at].map(each => each.y)))
+    invariant identical(sum.z, total(readings[..at].map(each => each.z)))
+
+    sum += reading
+  }
+
+  sum / F64(readings.size) - background
+}

@@ -1,0 +1,23 @@
+fn raw(x: F64, y: F64, z: F64) -> Raw { Vector { x, y, z } }
+
+test "the background is subtracted from the mean, component by component" {
+  readings = [raw(1.0, 10.0, -100.0), raw(2.0, 20.0, -200.0), raw(6.0, 60.0, -600.0)]
+  expect corrected(readings, raw(0.5, -1.0, 2.0)) == Vector { x: 2.5, y: 31.0, z: -302.0 }
+}
+
+test "a specimen that reads like the empty holder has no moment" (x: i32, y: i32, z: i32) {
+  holder = raw(F64(x), F64(y), F64(z))
+  expect corrected([holder; 6], holder) == Vector { x: 0.0, y: 0.0, z: 0.0 }
+}
+
+test "the largest readings don't overflow" {
+  largest = raw(max_component, max_component, max_component)
+  expect corrected([largest; 4], -largest) == largest * 2.0
+}
+
+test "a reading that isn't a number, or is out of range, is refused" {
+  bad = each(F64.nan(), F64.infinity(), -F64.infinity(), 1.1e30, -1.1e30)
+  expect Raw.of(Vector { x: bad, y: 0.0, z: 0.0 }) is none
+  expect Raw.of(Vector { x: 0.0, y: bad, z: 0.0 }) is none
+  expect Raw.of(Vector { x: 0.0, y: 0.0, z: bad }) is none
+}
