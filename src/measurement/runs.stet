@@ -1,7 +1,8 @@
-// One specimen's run: the raw readings that it has, and which new ones it accepts.
+// One specimen's run: its raw readings, which new ones it accepts, and the steps that they
+// complete.
 pub module
 
-import ./moments { Raw }
+import ./moments { Raw, Vector }
 
 // The name of a specimen or a step. With no spaces or control characters, a name can't look like
 // another by its padding, or break a line of output.
@@ -15,13 +16,17 @@ pub type Slot = position(Position) | background
 
 pub data Reading { step: Name, slot: Slot, moment: Raw }
 
+pub data CompletedStep { name: Name, moment: Vector }
+
 pub type Refusal = no_such_position(positions: Position) | already_read(Raw)
 
 pub type Run {
   pub readonly positions: Position,
   pub readonly readings: List<Reading> = [],  // in the order that they were logged
   counted: Map<(Name, Slot), Raw> = Map(),
+  steps: Set<Name> = Set(),
 }
+  claim @steps.keys() == steps_begun(@readings)
   claim every step: Name {
     every slot: Slot {
       identical(@counted.get((step, slot)), latest(@readings, step, slot))
@@ -43,6 +48,27 @@ spec fn latest(readings: [Reading], step: Name, slot: Slot) -> Raw? {
   last = try readings.last()
   if last.step == step and last.slot == slot { return last.moment }
   latest(readings[..readings.size - 1], step, slot)
+}
+
+// Each step that has a reading, once, in the order of their first readings.
+spec fn steps_begun(readings: [Reading]) -> [Name] {
+  claim every step: Name {
+    result.has(step) == readings.any(reading => reading.step == step)
+  }
+
+  claim every i in 0..result.size {
+    every j in 0..i { result[i] != result[j] }
+  }
+
+  last = readings.last() else return []
+  earlier = steps_begun(readings[..readings.size - 1])
+  if earlier.has(last.step) { earlier } else { earlier + [last.step] }
+}
+
+spec fn Run.is_complete(self, step: Name) -> Bool {
+  was_read(@readings, step, :background) and every position: Position {
+    if position <= @positions { was_read(@readings, step, :position(position)) }
+  }
 }
 
 pub fn Run.new(positions: Position) -> Run {
@@ -84,5 +110,69 @@ pub fn Run.add(edit self, reading: Reading) fails Refusal {
 
   @check_slot(reading.slot)
   @counted[(reading.step, reading.slot)] = reading.moment
+  @steps.add(reading.step)
   @readings.push(reading)
+}
+
+// Returns the step's moment in each position, or none if one is missing. They're in the holder's
+// order, so that rounding doesn't depend on the order of logging.
+fn Run.position_moments(self, step: Name) -> List<Raw>? {
+  claim (result is not none) == every position: Position {
+    if position <= @positions { was_read(@readings, step, :position(position)) }
+  }
+
+  claim if result is some(found) {
+    found.size == @positions and every at in 0..@positions {
+      identical(some(found[at]), latest(@readings, step, :position(at + 1)))
+    }
+  }
+
+  var found = List<Raw>()
+  for at in 0..@positions {
+    invariant found.size == at
+    invariant every done in 0..at {
+      identical(some(found[done]), latest(@readings, step, :position(done + 1)))
+    }
+
+    found.push(try @counted.get((step, :position(at + 1))))
+  }
+
+  found
+}
+
+// Returns the step's corrected moment, or none if the step isn't complete.
+pub fn Run.moment_at(self, step: Name) -> Vector? {
+  claim (result is not none) == @is_complete(step)
+  claim if result is some(moment) {
+    @position_moments(step) is some(found)
+      and latest(@readings, step, :background) is some(background)
+      and identical(moment, moments.corrected(found, background))
+  }
+
+  background = try @counted.get((step, :background))
+  moments.corrected(try @position_moments(step), background)
+}
+
+// Returns the demagnetization path, which is the complete steps in the order that they were begun.
+pub fn Run.completed_steps(self) -> List<CompletedStep> {
+  claim result.map(step => step.name) == steps_begun(@readings).filter(name => @is_complete(name))
+  claim every step in result { identical(some(step.moment), @moment_at(step.name)) }
+
+  // Nothing that's half measured is reported, and no finished work is lost or counted twice.
+  claim every name: Name {
+    result.count(step => step.name == name) == if @is_complete(name) { 1 } else { 0 }
+  }
+
+  var completed = List<CompletedStep>()
+  names = @steps.keys()
+  for at, name in names {
+    invariant every other: Name {
+      completed.count(step => step.name == other)
+        == if names[..at].has(other) and @is_complete(other) { 1 } else { 0 }
+    }
+
+    if @moment_at(name) is some(moment) { completed.push(CompletedStep { name, moment }) }
+  }
+
+  completed
 }

@@ -1,5 +1,3 @@
-import ./moments { Vector }
-
 fn along_x(x: F64) -> Raw { Vector { x, y: 0.0, z: 0.0 } }
 
 fn reading(step: Name, slot: Slot, x: F64) -> Reading { Reading { step, slot, moment: along_x(x) } }
@@ -25,4 +23,40 @@ test "a slot takes one reading in each step" {
 test "a name is one printable word" {
   expect is_one_word(each("NRM", "BX-12.3a", "350°C", "a,\"b\""))
   expect not is_one_word(each("", "AF 10", "NRM ", "a\nb", "a\u{a0}b", "\u{1b}[2J"))
+}
+
+test "a step is complete only with every position and its background" {
+  slots: List<Slot> = [:position(1), :position(2), :position(3), :background]
+  left_out = each(0..4)
+  var run = Run(3)
+  for at, slot in slots {
+    if at != left_out { run.add(reading("NRM", slot, F64(at))) }
+  }
+
+  // Another step's reading doesn't fill the gap.
+  run.add(reading("AF10", slots[left_out], 9.0))
+  expect run.completed_steps().is_empty()
+
+  run.add(reading("NRM", slots[left_out], F64(left_out)))
+  expect run.completed_steps() == [CompletedStep { name: "NRM", moment: along_x(-2.0) }]
+}
+
+test "the path is in the order that steps were begun, and skips an unfinished one" {
+  var run = Run(1)
+  run.add(reading("NRM", :position(1), 9.0))
+  run.add(reading("AF5", :position(1), 7.0))
+  run.add(reading("AF10", :background, 2.0))
+  run.add(reading("AF10", :position(1), 5.0))
+  run.add(reading("NRM", :background, 1.0))
+  expect run.completed_steps() == [
+    CompletedStep { name: "NRM", moment: along_x(8.0) },
+    CompletedStep { name: "AF10", moment: along_x(3.0) },
+  ]
+}
+
+test "a holder with a huge number of positions costs nothing" {
+  var run = Run(Int.max_value())
+  run.add(reading("NRM", :background, 1.0))
+  run.add(reading("NRM", :position(Int.max_value()), 1.0))
+  expect run.completed_steps().is_empty()
 }
