@@ -18,7 +18,11 @@ pub data Reading { step: Name, slot: Slot, moment: Raw }
 
 pub data CompletedStep { name: Name, moment: Vector }
 
-pub type Refusal = no_such_position(positions: Position) | already_read(Raw)
+pub type Refusal =
+  | not_started
+  | already_started(positions: Position)
+  | no_such_position(positions: Position)
+  | already_read(Raw)
 
 pub type Run {
   pub readonly positions: Position,
