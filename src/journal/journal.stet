@@ -1,0 +1,105 @@
+// The storage engine. A journal is a folder with one write-ahead log, which holds every specimen's
+// events in the order that they were confirmed. Nothing else is saved, and nothing is ever
+// rewritten: each call rebuilds a specimen's run by replaying the log.
+pub module
+
+import bytes { Bytes }
+import error
+import io
+import tasks
+import measurement/events { Event }
+import measurement/runs { Name, Refusal, Run }
+import server/wal
+
+const log_name = "readings"
+
+data Entry { specimen: Name, event: Event }
+Entry is Bytes { is_saved = true }
+
+claim every entry: Entry {
+  identical(bytes.try_decode<Entry>(bytes.encode(entry)), some(entry))
+}
+
+// The run that includes an event, and whether the event was in the journal already.
+pub data Confirmation { run: Run, was_repeat: Bool }
+
+pub type Failure =
+  | no_journal
+  | unavailable(reason: Text)  // Nothing was logged.
+  | unconfirmed                // The event may or may not be in the journal.
+
+// Runs file operations that log nothing, and reports their failures as one kind.
+fn access<T>(work: fn() -> T fails io.Error | error.Error) -> T fails Failure {
+  work() catch e {
+    fail Failure.unavailable(match e {
+      io.Error(cause) => "{cause}"
+      error.Error(cause) => cause.operator_message()
+    })
+  }
+}
+
+// Opening a log would create it, which a mistyped folder shouldn't do.
+fn check_exists(folder: Path) {
+  exists = access(() => io.exists("{folder}/{log_name}.0") or io.exists("{folder}/{log_name}.1"))
+  if not exists { fail Failure.no_journal }
+}
+
+// Applies a record to the run if it's this specimen's. Returns false if it makes no sense, which
+// the log reports as damage.
+fn replay(edit run: Run?, specimen: Name, saved: [u8]) -> Bool {
+  entry = bytes.try_decode<Entry>(saved) else return false
+  if entry.specimen == specimen {
+    events.apply(edit run, entry.event) catch _ { return false }
+  }
+
+  true
+}
+
+// Replays the journal, and returns the specimen's run.
+pub fn load(folder: Path, specimen: Name) -> Run fails Failure | Refusal {
+  check_exists(folder)
+  _turn = access(() => io.lock("{folder}/", shared: true))
+  var run: Run? = none
+  access(() => wal.read(folder, log_name, saved => replay(edit run, specimen, saved)))
+  run else fail Refusal.not_started
+}
+
+// Logs an event, and returns once it's on disk. Starting a run creates the journal if need be.
+pub fn record(folder: Path, specimen: Name, event: Event) -> Confirmation fails Failure | Refusal {
+  if event is :started(_) { access(() => io.make_folders(folder)) } else { check_exists(folder) }
+  _turn = access(() => io.lock("{folder}/"))
+  var run: Run? = none
+  var log = access(() => {
+    wal.open_existing(folder, log_name, saved => replay(edit run, specimen, saved))
+  })
+
+  // A `BlockingLog` would be simpler, but only `run_writer` notes the log's length as it closes.
+  // Without that, a journal that has lost its end would pass for one that a crash interrupted.
+  log.disable_checkpoints()
+  with wal.Wal = edit log {
+    tasks.cancel_when(
+      () => append(run.take(), Entry { specimen, event }),
+      () => wal.run_writer(_ => false, _ => true),
+    )
+  }
+}
+
+fn append(take run: Run?, entry: Entry) -> Confirmation fails Failure | Refusal {
+  claim before wal.write(saved) {
+    events.is_new returned true and bytes.spells(saved, entry) and not wal.write called
+  }
+
+  claim after wal.write(_) returned _ {
+    if succeeds { wal.wait_synced returned true }
+  }
+
+  is_new = events.is_new(run, entry.event)
+  if is_new {
+    events.apply(edit run, entry.event)
+    _ = wal.write(bytes.encode(entry)) catch e { fail Failure.unavailable("{e}") }
+  }
+
+  // A repeat waits too, since the command that first wrote it may have died before its sync.
+  if not wal.wait_synced(wal.last_seq()) { fail Failure.unconfirmed }
+  Confirmation { run: run else panic("any accepted event leaves a run"), was_repeat: not is_new }
+}

@@ -1,0 +1,41 @@
+import system { FakeDisk }
+import measurement/moments { Vector }
+import measurement/runs { Reading, Slot }
+
+with Fs, Disk, FileInfo, FileControl = FakeDisk.new()
+
+fn reading(slot: Slot, x: F64) -> Reading {
+  Reading { step: "NRM", slot, moment: Vector { x, y: -1.25e-9, z: 0.1 } }
+}
+
+test "replay gives each specimen its own readings, in order" {
+  first = reading(:position(2), 1.0)
+  second = reading(:background, 2.0)
+  other = reading(:position(2), 3.0)
+  _ = record("lab", "A", :started(2))
+  _ = record("lab", "B", :started(6))
+  _ = record("lab", "A", :measured(first))
+  _ = record("lab", "B", :measured(other))
+  _ = record("lab", "A", :measured(second))
+
+  expect load("lab", "A").readings == [first, second]
+  expect load("lab", "B").readings == [other]
+  expect load("lab", "B").positions == 6
+  expect load("lab", "C") fails :not_started
+}
+
+test "neither a repeat nor a refused reading is logged" {
+  first = reading(:position(1), 1.0)
+  _ = record("lab", "A", :started(2))
+  expect not record("lab", "A", :measured(first)).was_repeat
+  expect record("lab", "A", :measured(first)).was_repeat
+  expect record("lab", "A", :measured(reading(:position(1), 2.0))) fails :already_read(_)
+  expect record("lab", "A", :measured(reading(:position(3), 2.0))) fails :no_such_position(2)
+  expect load("lab", "A").readings == [first]
+}
+
+test "only starting a run creates a journal" {
+  expect load("lab", "A") fails :no_journal
+  expect record("lab", "A", :measured(reading(:background, 1.0))) fails :no_journal
+  expect not io.exists("lab")
+}
