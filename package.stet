@@ -6,6 +6,10 @@ folder src/measurement restricted
 // The storage engine.
 folder src/journal trusted
 
+// The commands, and what they print.
+folder src/command trusted
+
 // All that this program may access. If its code needs more, stet check says what to add.
 limits src/main.stet
-  may read args
+  may edit $1
+  only src/journal/ may use files

@@ -9,14 +9,11 @@ const max_component = 1e30
 pub data Vector { x: F64, y: F64, z: F64 }
 pub Vector is vector
 
-// A moment as it came off the instrument.
-pub type Raw = Vector where is_in_range(it)
+pub type Component = F64 where it.abs() <= max_component, "has to be from -1e30 to 1e30"
 
-pub fn is_in_range(moment: Vector) -> Bool {
-  moment.x.abs() <= max_component
-    and moment.y.abs() <= max_component
-    and moment.z.abs() <= max_component
-}
+// A moment as it came off the instrument.
+pub type Raw = Vector
+  where it.x.abs() <= max_component and it.y.abs() <= max_component and it.z.abs() <= max_component
 
 spec fn total(values: [F64]) -> F64 {
   last = values.last() else return 0.0

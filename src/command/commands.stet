@@ -1,0 +1,51 @@
+// The commands that a technician can give, and what each does to the journal.
+pub module
+
+import cli
+import journal
+import measurement/moments { Component, Vector }
+import measurement/runs { Name, Position, Reading }
+import ./reports
+
+pub type Command =
+  // begin a specimen's run, and create the journal if it's new
+  | start(specimen: Name, Holder)
+  // log a reading of the specimen in one holder position
+  | log(specimen: Name, step: Name, position: Position, x: Component, y: Component, z: Component)
+  // log a reading of the empty holder
+  | background(specimen: Name, step: Name, x: Component, y: Component, z: Component)
+  // list a specimen's raw readings, in the order they were logged
+  | readings(specimen: Name)
+
+pub Command is cli.Cli
+
+pub data Holder {
+  positions: Position,  // how many holder positions each step is read in
+}
+
+Holder is cli.Cli { positions as "--positions N" }
+
+// Carries out a command, and returns what to print.
+pub fn run(folder: Path, command: Command) -> Text {
+  match command {
+    :start(specimen, holder) => start(folder, specimen, holder.positions)
+    :log(specimen, step, position, x, y, z) =>
+      log(folder, specimen, Reading { step, slot: :position(position), moment: Vector { x, y, z } })
+    :background(specimen, step, x, y, z) =>
+      log(folder, specimen, Reading { step, slot: :background, moment: Vector { x, y, z } })
+    :readings(specimen) => reports.readings(journal.load(folder, specimen).readings)
+  }
+}
+
+fn start(folder: Path, specimen: Name, positions: Position) -> Text {
+  confirmation = journal.record(folder, specimen, :started(positions))
+  verb = if confirmation.was_repeat { "already started" } else { "started" }
+  "{verb} {specimen} with {positions.with_noun("position", "positions")}\n"
+}
+
+fn log(folder: Path, specimen: Name, reading: Reading) -> Text {
+  confirmation = journal.record(folder, specimen, :measured(reading))
+  verb = if confirmation.was_repeat { "already logged" } else { "logged" }
+  progress = reports.progress(confirmation.run, reading.step)
+  "{verb} {specimen} {reading.step} {reports.slot_name(reading.slot)} ({progress})\n"
+}
