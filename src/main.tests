@@ -95,3 +95,25 @@ test "lost output is reported" with scenarios {
     expect process.wait_for_exit(1m) == 4
   })
 }
+
+test "a step is listed once its last reading is logged, and no sooner" with scenarios {
+  commands = [
+    "log A NRM 1 3e-6 -3e-6 11e-6",
+    "log A NRM 2 4e-6 -5e-6 12e-6",
+    "background A NRM 5e-7 0 -5e-7",
+  ]
+  last = each(0..3)
+  with_specimen(() => {
+    for at, command in commands {
+      if at != last { _ = spinner(command) }
+    }
+
+    expect spinner("steps A") == "step  x  y  z  magnitude\n"
+
+    _ = spinner(commands[last])
+    expect spinner("steps A").lines() == [
+      "step           x            y           z   magnitude",
+      "NRM   3.0000e-06  -4.0000e-06  1.2000e-05  1.3000e-05",
+    ]
+  })
+}

@@ -21,3 +21,8 @@ NRM   position 1    3  3    11
 NRM   position 2    4  5    12
 AF10  position 1    2  2     7
 END
+
+expect_output steps BX-1 <<END
+step           x           y           z   magnitude
+NRM   3.0000e+00  4.0000e+00  1.2000e+01  1.3000e+01
+END

@@ -16,6 +16,8 @@ pub type Command =
   | background(specimen: Name, step: Name, x: Component, y: Component, z: Component)
   // list a specimen's raw readings, in the order they were logged
   | readings(specimen: Name)
+  // list a specimen's completed steps, with their corrected moments
+  | steps(specimen: Name)
 
 pub Command is cli.Cli
 
@@ -34,6 +36,7 @@ pub fn run(folder: Path, command: Command) -> Text {
     :background(specimen, step, x, y, z) =>
       log(folder, specimen, Reading { step, slot: :background, moment: Vector { x, y, z } })
     :readings(specimen) => reports.readings(journal.load(folder, specimen).readings)
+    :steps(specimen) => reports.steps(journal.load(folder, specimen).completed_steps())
   }
 }
 

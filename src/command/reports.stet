@@ -1,6 +1,7 @@
 // The text that commands print.
+import printf
 import unicode
-import measurement/runs { Name, Reading, Run, Slot }
+import measurement/runs { CompletedStep, Name, Reading, Run, Slot }
 
 pub fn slot_name(slot: Slot) -> Text {
   match slot {
@@ -27,4 +28,16 @@ pub fn readings(logged: [Reading]) -> Text {
   }
 
   unicode.format_table(rows, [:left, :left, :right, :right, :right])
+}
+
+// This is for reading at the bench, so it's rounded to five digits.
+pub fn steps(path: [CompletedStep]) -> Text {
+  var rows: List<List<Text>> = [["step", "x", "y", "z", "magnitude"]]
+  for step in path {
+    moment = step.moment
+    numbers = [moment.x, moment.y, moment.z, moment.magnitude()]
+    rows.push([step.name] + numbers.map(number => printf.format_double(number, 'e', 4)))
+  }
+
+  unicode.format_table(rows, [:left, :right, :right, :right, :right])
 }

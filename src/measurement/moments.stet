@@ -44,3 +44,5 @@ pub fn corrected(readings: [Raw], background: Raw) -> Vector {
 
   sum / F64(readings.size) - background
 }
+
+pub fn Vector.magnitude(self) -> F64 { @x.hypot(@y).hypot(@z) }

@@ -21,3 +21,8 @@ test "a reading that isn't a number, or is out of range, is refused" {
   expect Raw.of(Vector { x: 0.0, y: bad, z: 0.0 }) is none
   expect Raw.of(Vector { x: 0.0, y: 0.0, z: bad }) is none
 }
+
+test "a magnitude is right even where its square would underflow" {
+  expect raw(3.0, -4.0, 12.0).magnitude() == 13.0
+  expect raw(0.0, -1e-200, 0.0).magnitude() == 1e-200
+}
