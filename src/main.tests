@@ -117,3 +117,30 @@ test "a step is listed once its last reading is logged, and no sooner" with scen
     ]
   })
 }
+
+test "the export has each completed step in full, and no other" with scenarios {
+  with_specimen(() => {
+    for command in [
+      "background A NRM 1 1 1",
+      "log A NRM 1 1 -1 1",
+      "log A NRM 2 1 -3 1",
+      "background A AF5 0 0 0",
+      "log A AF5 1 9 9 9",
+      "background A AF7,5 0 0 0",
+      "log A AF7,5 1 0 0 0.1",
+      "log A AF7,5 2 0 0 0.2",
+      "background A AF90 1 2 3",
+      "log A AF90 1 1 2 3",
+      "log A AF90 2 1 2 3",
+    ] {
+      _ = spinner(command)
+    }
+
+    expect spinner("export A").lines() == [
+      "step,x,y,z,magnitude,declination,inclination",
+      "NRM,0,-3,0,3,270,0",
+      `"AF7,5",0,0,0.15000000000000002,0.15000000000000002,,90`,
+      "AF90,0,0,0,0,,",
+    ]
+  })
+}

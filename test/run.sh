@@ -26,3 +26,8 @@ expect_output steps BX-1 <<END
 step           x           y           z   magnitude
 NRM   3.0000e+00  4.0000e+00  1.2000e+01  1.3000e+01
 END
+
+expect_output export BX-1 <<END
+step,x,y,z,magnitude,declination,inclination
+NRM,3,4,12,13,53.13010235415598,67.38013505195957
+END

@@ -18,6 +18,8 @@ pub type Command =
   | readings(specimen: Name)
   // list a specimen's completed steps, with their corrected moments
   | steps(specimen: Name)
+  // print a specimen's demagnetization path as CSV
+  | export(specimen: Name)
 
 pub Command is cli.Cli
 
@@ -37,6 +39,7 @@ pub fn run(folder: Path, command: Command) -> Text {
       log(folder, specimen, Reading { step, slot: :background, moment: Vector { x, y, z } })
     :readings(specimen) => reports.readings(journal.load(folder, specimen).readings)
     :steps(specimen) => reports.steps(journal.load(folder, specimen).completed_steps())
+    :export(specimen) => reports.path_csv(journal.load(folder, specimen).completed_steps())
   }
 }
 

@@ -1,4 +1,5 @@
 // The text that commands print.
+import csv
 import printf
 import unicode
 import measurement/runs { CompletedStep, Name, Reading, Run, Slot }
@@ -40,4 +41,25 @@ pub fn steps(path: [CompletedStep]) -> Text {
   }
 
   unicode.format_table(rows, [:left, :right, :right, :right, :right])
+}
+
+// This is for analysis, so nothing is rounded. An angle that's undefined is an empty cell.
+pub fn path_csv(path: [CompletedStep]) -> Text {
+  var writer = csv.Writer.for_programs(',', :lf)
+  writer.write_row(["step", "x", "y", "z", "magnitude", "declination", "inclination"])
+  for step in path {
+    moment = step.moment
+    writer.write_cell(step.name)
+    for number in [moment.x, moment.y, moment.z, moment.magnitude()] {
+      writer.write_cell("{number}")
+    }
+
+    for angle in [moment.declination(), moment.inclination()] {
+      writer.write_cell(if angle is some(degrees) { "{degrees}" } else { "" })
+    }
+
+    writer.end_row()
+  }
+
+  writer.take_text()
 }

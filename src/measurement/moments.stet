@@ -46,3 +46,20 @@ pub fn corrected(readings: [Raw], background: Raw) -> Vector {
 }
 
 pub fn Vector.magnitude(self) -> F64 { @x.hypot(@y).hypot(@z) }
+
+// Returns the degrees from +x toward +y, at least 0 and under 360, or none if the moment has no
+// part in that plane.
+pub fn Vector.declination(self) -> F64? {
+  if @x == 0.0 and @y == 0.0 { return none }
+  signed = @y.atan2(@x).to_degrees()
+  degrees = if signed < 0.0 { signed + 360.0 } else { signed }
+
+  // A tiny negative angle rounds up to a full turn.
+  if degrees == 360.0 { 0.0 } else { degrees }
+}
+
+// Returns the degrees from the x-y plane toward +z, from -90 to 90, or none for a zero moment.
+pub fn Vector.inclination(self) -> F64? {
+  if @magnitude() == 0.0 { return none }
+  @z.atan2(@x.hypot(@y)).to_degrees()
+}

@@ -26,3 +26,29 @@ test "a magnitude is right even where its square would underflow" {
   expect raw(3.0, -4.0, 12.0).magnitude() == 13.0
   expect raw(0.0, -1e-200, 0.0).magnitude() == 1e-200
 }
+
+test "directions follow the paleomagnetic convention" {
+  expect raw(1.0, 0.0, 0.0).declination() == 0.0
+  expect raw(0.0, 1.0, 0.0).declination() == 90.0
+  expect raw(-1.0, each(0.0, -0.0), 0.0).declination() == 180.0
+  expect raw(0.0, -1.0, 0.0).declination() == 270.0
+  expect raw(1.0, -1e-30, 0.0).declination() == 0.0
+  expect raw(0.0, 0.0, 1.0).declination() is none
+
+  expect raw(0.0, 0.0, 1.0).inclination() == 90.0
+  expect raw(3.0, 4.0, -5.0).inclination() == -45.0
+  expect raw(0.0, 0.0, 0.0).inclination() is none
+}
+
+test "the magnitude and direction lead back to the moment" (x: i16, y: i16, z: i16) {
+  moment = raw(F64(x), F64(y), F64(z))
+  declination = (moment.declination() else 0.0).to_radians()
+  inclination = (moment.inclination() else 0.0).to_radians()
+  direction = Vector {
+    x: inclination.cos() * declination.cos(),
+    y: inclination.cos() * declination.sin(),
+    z: inclination.sin(),
+  }
+
+  expect (direction * moment.magnitude() - moment).magnitude() < 1e-9
+}
