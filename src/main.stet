@@ -27,7 +27,9 @@ fn explain_refusal(refusal: Refusal) -> Text {
     :not_started => "no specimen of that name has been started"
     :already_started(positions) => "that specimen was started with --positions {positions}"
     :no_such_position(positions) => "that specimen's last holder position is {positions}"
-    :already_read(moment) => "that reading was already logged as {moment.x} {moment.y} {moment.z}"
+    :already_read(moment) =>
+      "that was already read as {moment.x} {moment.y} {moment.z} (to change it, add --replace)"
+    :nothing_to_replace => "there's no such reading to replace"
   }
 }
 

@@ -52,7 +52,9 @@ test "a refused command says why, and changes nothing" with scenarios {
     _ = spinner("log A NRM 1 1 2 3")
     before = spinner("readings A")
     expect run_command("lab log A NRM 1 1 2 4")
-      == failure(1, "that reading was already logged as 1 2 3")
+      == failure(1, "that was already read as 1 2 3 (to change it, add --replace)")
+    expect run_command("lab log A NRM 2 1 2 3 --replace")
+      == failure(1, "there's no such reading to replace")
     expect run_command("lab log A NRM 3 1 2 3")
       == failure(1, "that specimen's last holder position is 2")
     expect run_command("lab start A --positions 4")
@@ -141,6 +143,27 @@ test "the export has each completed step in full, and no other" with scenarios {
       "NRM,0,-3,0,3,270,0",
       `"AF7,5",0,0,0.15000000000000002,0.15000000000000002,,90`,
       "AF90,0,0,0,0,,",
+    ]
+  })
+}
+
+test "a replaced reading stays in the journal, but no longer counts" with scenarios {
+  with_specimen(() => {
+    _ = spinner("background A NRM 7 0 0")
+    _ = spinner("log A NRM 1 40 0 0")
+    _ = spinner("log A NRM 2 6 0 0")
+    expect spinner("log A NRM 1 4 0 0 --replace") == "logged A NRM position 1 (step complete)\n"
+    expect spinner("log A NRM 1 4 0 0 --replace").starts_with("already logged")
+    _ = spinner("background A NRM 1 0 0 --replace")
+
+    expect spinner("export A").lines()[1..] == ["NRM,4,0,0,4,0,0"]
+    expect spinner("readings A").lines() == [
+      "step  reading      x  y  z",
+      "NRM   background   7  0  0  replaced",
+      "NRM   position 1  40  0  0  replaced",
+      "NRM   position 2   6  0  0",
+      "NRM   position 1   4  0  0",
+      "NRM   background   1  0  0",
     ]
   })
 }

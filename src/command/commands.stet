@@ -3,6 +3,7 @@ pub module
 
 import cli
 import journal
+import measurement/events { Event }
 import measurement/moments { Component, Vector }
 import measurement/runs { Name, Position, Reading }
 import ./reports
@@ -11,9 +12,17 @@ pub type Command =
   // begin a specimen's run, and create the journal if it's new
   | start(specimen: Name, Holder)
   // log a reading of the specimen in one holder position
-  | log(specimen: Name, step: Name, position: Position, x: Component, y: Component, z: Component)
+  | log(
+    specimen: Name,
+    step: Name,
+    position: Position,
+    x: Component,
+    y: Component,
+    z: Component,
+    Logging,
+  )
   // log a reading of the empty holder
-  | background(specimen: Name, step: Name, x: Component, y: Component, z: Component)
+  | background(specimen: Name, step: Name, x: Component, y: Component, z: Component, Logging)
   // list a specimen's raw readings, in the order they were logged
   | readings(specimen: Name)
   // list a specimen's completed steps, with their corrected moments
@@ -29,14 +38,24 @@ pub data Holder {
 
 Holder is cli.Cli { positions as "--positions N" }
 
+pub data Logging {
+  replace: Bool,  // count this in place of an earlier reading, which stays in the journal
+}
+
+Logging is cli.Cli
+
 // Carries out a command, and returns what to print.
 pub fn run(folder: Path, command: Command) -> Text {
   match command {
     :start(specimen, holder) => start(folder, specimen, holder.positions)
-    :log(specimen, step, position, x, y, z) =>
-      log(folder, specimen, Reading { step, slot: :position(position), moment: Vector { x, y, z } })
-    :background(specimen, step, x, y, z) =>
-      log(folder, specimen, Reading { step, slot: :background, moment: Vector { x, y, z } })
+    :log(specimen, step, position, x, y, z, logging) => {
+      reading = Reading { step, slot: :position(position), moment: Vector { x, y, z } }
+      log(folder, specimen, reading, logging)
+    }
+    :background(specimen, step, x, y, z, logging) => {
+      reading = Reading { step, slot: :background, moment: Vector { x, y, z } }
+      log(folder, specimen, reading, logging)
+    }
     :readings(specimen) => reports.readings(journal.load(folder, specimen).readings)
     :steps(specimen) => reports.steps(journal.load(folder, specimen).completed_steps())
     :export(specimen) => reports.path_csv(journal.load(folder, specimen).completed_steps())
@@ -49,8 +68,9 @@ fn start(folder: Path, specimen: Name, positions: Position) -> Text {
   "{verb} {specimen} with {positions.with_noun("position", "positions")}\n"
 }
 
-fn log(folder: Path, specimen: Name, reading: Reading) -> Text {
-  confirmation = journal.record(folder, specimen, :measured(reading))
+fn log(folder: Path, specimen: Name, reading: Reading, logging: Logging) -> Text {
+  event: Event = if logging.replace { :remeasured(reading) } else { :measured(reading) }
+  confirmation = journal.record(folder, specimen, event)
   verb = if confirmation.was_repeat { "already logged" } else { "logged" }
   progress = reports.progress(confirmation.run, reading.step)
   "{verb} {specimen} {reading.step} {reports.slot_name(reading.slot)} ({progress})\n"

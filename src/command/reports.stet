@@ -23,9 +23,19 @@ pub fn progress(run: Run, step: Name) -> Text {
 // Each number is printed in full, so it's exactly the one that was logged.
 pub fn readings(logged: [Reading]) -> Text {
   var rows: List<List<Text>> = [["step", "reading", "x", "y", "z"]]
-  for reading in logged {
+  var last_for_slot = Map<(Name, Slot), Int>()
+  for at, reading in logged { last_for_slot[(reading.step, reading.slot)] = at }
+  for at, reading in logged {
     moment = reading.moment
-    rows.push([reading.step, slot_name(reading.slot), "{moment.x}", "{moment.y}", "{moment.z}"])
+    var row: List<Text> = [
+      reading.step,
+      slot_name(reading.slot),
+      "{moment.x}",
+      "{moment.y}",
+      "{moment.z}",
+    ]
+    if last_for_slot.get((reading.step, reading.slot)) != at { row.push("replaced") }
+    rows.push(row)
   }
 
   unicode.format_table(rows, [:left, :left, :right, :right, :right])

@@ -23,6 +23,7 @@ pub type Refusal =
   | already_started(positions: Position)
   | no_such_position(positions: Position)
   | already_read(Raw)
+  | nothing_to_replace
 
 pub type Run {
   pub readonly positions: Position,
@@ -106,7 +107,19 @@ pub fn Run.is_new(self, reading: Reading) -> Bool fails Refusal {
   false
 }
 
-// Adds a reading that has been logged.
+// Like `is_new`, for a reading that's meant to take the place of an earlier one.
+pub fn Run.is_new_replacement(self, reading: Reading) -> Bool fails Refusal {
+  spec earlier = latest(@readings, reading.step, reading.slot)
+  claim fails
+    == ((reading.slot is :position(position) and position > @positions) or earlier is none)
+  claim if succeeds { result == (earlier != reading.moment) }
+
+  @check_slot(reading.slot)
+  counted = @counted.get((reading.step, reading.slot)) else fail Refusal.nothing_to_replace
+  counted != reading.moment
+}
+
+// Adds a reading that has been logged. One that it replaces stays among the raw readings.
 pub fn Run.add(edit self, reading: Reading) fails Refusal {
   claim fails == (reading.slot is :position(position) and position > @positions)
   claim identical(@readings, if succeeds { old @readings + [reading] } else { old @readings })
