@@ -1,5 +1,8 @@
 // These tests run the real main on a simulated machine.
-import server/scenarios { CommandResult, run_command, start_command }
+import server/scenarios {
+  CommandResult, check_all_or_nothing, check_concurrent, power_loss, read_file, run_command,
+  start_command,
+}
 
 // Runs a command on the journal lab, and expects it to succeed. Returns what it printed.
 fn spinner(arguments: Str) -> Text {
@@ -165,5 +168,83 @@ test "a replaced reading stays in the journal, but no longer counts" with scenar
       "NRM   position 1   4  0  0",
       "NRM   background   1  0  0",
     ]
+  })
+}
+
+// Runs a scene in which A's first step lacks only its second position.
+fn with_step_nearly_done(scene: fn()) {
+  with_specimen(() => {
+    _ = spinner("background A NRM 1 1 1")
+    _ = spinner("log A NRM 1 2 4 6")
+    scene()
+  })
+}
+
+const state_commands: List<Text> = ["lab readings A", "lab export A", "lab readings B"]
+
+// Commands to run in that scene.
+table Action    | arguments: Str {
+  finish_step   | "lab log A NRM 2 4 6 8"
+  finish_other  | "lab log A NRM 2 5 5 5"
+  begin_step    | "lab background A AF10 1 2 3"
+  replace_first | "lab log A NRM 1 9 9 9 --replace"
+  start_another | "lab start B --positions 4"
+  export        | "lab export A"
+}
+
+test "whatever fails, a command is logged whole or not at all" with scenarios {
+  command = each(Action.finish_step, Action.replace_first, Action.start_another)
+  with_step_nearly_done(() => {
+    // That file only notes the log's length, and may lag behind it, as the next test shows.
+    check_all_or_nothing(command.arguments, reads: state_commands, ignored_files: [
+      "lab/readings.end",
+    ])
+  })
+}
+
+test "a reading is kept even if the note of the log's length is lost" with scenarios {
+  with_step_nearly_done(() => {
+    outcome = simulate(
+      replay: "error(Disk.sync, 2, failed(other))",
+      () => run_command(Action.finish_step.arguments),
+    )
+    expect outcome.exit_code == 0
+    power_loss()
+    expect read_file("lab/readings.end") == ""
+    expect spinner("export A").contains("\nNRM,2,4,6,")
+    expect spinner("log A NRM 2 4 6 8").starts_with("already logged")
+  })
+}
+
+test "whatever fails while a journal is created, starting again works" with scenarios {
+  scenarios.run(main, autostart: false, () => {
+    simulate(() => { _ = run_command("lab start A --positions 1") })
+    _ = spinner("start A --positions 1")
+    _ = spinner("log A NRM 1 1 2 3")
+    power_loss()
+    expect spinner("readings A").lines()[1..] == ["NRM   position 1  1  2  3"]
+  })
+}
+
+test "after a crash, a step is reported only if its last reading was kept" with scenarios {
+  with_step_nearly_done(() => {
+    outcome = simulate(() => run_command(Action.finish_step.arguments))
+    readings = spinner("readings A")
+    was_kept = readings.contains("position 2")
+    if outcome.exit_code == 0 { expect was_kept }
+    expect spinner("export A").contains("\nNRM,2,4,6,") == was_kept
+    expect spinner("steps A").contains("NRM") == was_kept
+
+    // The technician has now seen what was kept, and may go on to demagnetize the specimen.
+    power_loss()
+    expect spinner("readings A") == readings
+  })
+}
+
+test "two commands at once act as if one ran after the other" with scenarios {
+  first = each(Action.all)
+  second = each(Action.all)
+  with_step_nearly_done(() => {
+    check_concurrent(first.arguments, second.arguments, reads: state_commands)
   })
 }

@@ -13,6 +13,9 @@ import server/wal
 
 const log_name = "readings"
 
+// The files that the log takes turns to use.
+const log_files: List<Text> = ["{log_name}.0", "{log_name}.1"]
+
 data Entry { specimen: Name, event: Event }
 Entry is Bytes { is_saved = true }
 
@@ -40,8 +43,11 @@ fn access<T>(work: fn() -> T fails io.Error | error.Error) -> T fails Failure {
 
 // Opening a log would create it, which a mistyped folder shouldn't do.
 fn check_exists(folder: Path) {
-  exists = access(() => io.exists("{folder}/{log_name}.0") or io.exists("{folder}/{log_name}.1"))
-  if not exists { fail Failure.no_journal }
+  for file in log_files {
+    if access(() => io.exists("{folder}/{file}")) { return }
+  }
+
+  fail Failure.no_journal
 }
 
 // Applies a record to the run if it's this specimen's. Returns false if it makes no sense, which
@@ -59,6 +65,11 @@ fn replay(edit run: Run?, specimen: Name, saved: [u8]) -> Bool {
 pub fn load(folder: Path, specimen: Name) -> Run fails Failure | Refusal {
   check_exists(folder)
   _turn = access(() => io.lock("{folder}/", shared: true))
+
+  // A command that was killed may have left a reading that isn't on disk yet. Once it's been shown,
+  // the technician will rely on it.
+  for file in log_files { access(() => io.sync("{folder}/{file}")) }
+
   var run: Run? = none
   access(() => wal.read(folder, log_name, saved => replay(edit run, specimen, saved)))
   run else fail Refusal.not_started
