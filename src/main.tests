@@ -1,7 +1,7 @@
 // These tests run the real main on a simulated machine.
 import server/scenarios {
-  CommandResult, check_all_or_nothing, check_concurrent, power_loss, read_file, run_command,
-  start_command,
+  CommandResult, check_all_or_nothing, check_concurrent, power_loss, read_file, read_file_bytes,
+  remove_file, run_command, set_disk_fault, write_file, start_command,
 }
 
 // Runs a command on the journal lab, and expects it to succeed. Returns what it printed.
@@ -246,5 +246,65 @@ test "two commands at once act as if one ran after the other" with scenarios {
   second = each(Action.all)
   with_step_nearly_done(() => {
     check_concurrent(first.arguments, second.arguments, reads: state_commands)
+  })
+}
+
+// A missing file counts as empty, since opening the log creates it.
+fn log_contents() -> List<List<u8>> {
+  ["lab/readings.0", "lab/readings.1"].map(file => read_file_bytes(file) else [])
+}
+
+// Expects that the journal either still shows what it did, or is reported as unusable and left
+// alone.
+fn expect_intact_or_refused(readings: Str) {
+  shown = run_command("lab readings A")
+  expect (shown.exit_code, shown.stdout) == (0, readings)
+    or (shown.exit_code, shown.stdout) == (3, "")
+
+  files = log_contents()
+  logged = run_command(Action.finish_step.arguments)
+  if logged.exit_code == 0 {
+    expect spinner("readings A") == "{readings}NRM   position 2  4  6  8\n"
+  } else {
+    expect logged.exit_code == 3
+    expect log_contents() == files
+    expect run_command("lab start A --positions 2").exit_code == 3
+  }
+}
+
+test "a changed byte or a lost end never passes for a shorter journal" with scenarios {
+  // The records end before byte 280, and the rest of the file is padding.
+  at = each(0..280)
+  is_cut = each(true, false)
+  with_step_nearly_done(() => {
+    readings = spinner("readings A")
+    var contents = read_file_bytes("lab/readings.0") else panic("the scene has a journal")
+    expect contents[280..].all(byte => byte == 0)
+    if is_cut { contents.truncate(at) } else { contents[at] ^= 1 }
+    write_file("lab/readings.0", contents)
+    expect_intact_or_refused(readings)
+  })
+}
+
+test "a lost file never passes for a shorter journal" with scenarios {
+  file = each("readings.0", "readings.1", "readings.end")
+  with_step_nearly_done(() => {
+    readings = spinner("readings A")
+    remove_file("lab/{file}")
+    expect_intact_or_refused(readings)
+  })
+}
+
+test "on a full disk, a reading is refused and the journal can still be read" with scenarios {
+  with_step_nearly_done(() => {
+    readings = spinner("readings A")
+    set_disk_fault(:full)
+    outcome = run_command(Action.finish_step.arguments)
+    expect outcome.exit_code == 3 and outcome.stdout == ""
+    expect outcome.stderr.contains("full")
+    expect spinner("readings A") == readings
+
+    set_disk_fault(:ok)
+    expect spinner("log A NRM 2 4 6 8") == "logged A NRM position 2 (step complete)\n"
   })
 }

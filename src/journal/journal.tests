@@ -1,6 +1,7 @@
 import system { FakeDisk }
 import measurement/moments { Vector }
 import measurement/runs { Reading, Slot }
+import server/wal { ended }
 
 with Fs, Disk, FileInfo, FileControl = FakeDisk.new()
 
@@ -38,4 +39,16 @@ test "only starting a run creates a journal" {
   expect load("lab", "A") fails :no_journal
   expect record("lab", "A", :measured(reading(:background, 1.0))) fails :no_journal
   expect not io.exists("lab")
+}
+
+test "a record that makes no sense is damage, and isn't skipped" {
+  stray = Entry { specimen: "A", event: :measured(reading(:position(3), 1.0)) }
+  saved = each(bytes.encode(stray), copy "nonsense".bytes)
+  _ = record("lab", "A", :started(2))
+  var log = wal.open_blocking("lab", log_name, _ => true)
+  log.append(saved)
+  ended(log)
+
+  expect load("lab", "A") fails :unavailable(_)
+  expect record("lab", "A", :started(2)) fails :unavailable(_)
 }
