@@ -308,3 +308,82 @@ test "on a full disk, a reading is refused and the journal can still be read" wi
     expect spinner("log A NRM 2 4 6 8") == "logged A NRM position 2 (step complete)\n"
   })
 }
+
+// There are few names, so that generated commands often meet.
+table Specimen | text: Str | positions: Int {
+  a            | "A"       | 2
+  b            | "B"       | 1
+}
+
+type Step = nrm | af10
+
+// 0 is the empty holder, and neither holder has a third position.
+type Place = Int where 0 <= it <= 3
+
+data Attempt { specimen: Specimen, step: Step, place: Place, value: i8, replace: Bool }
+
+fn Attempt.components(self) -> List<Int> { [Int(@value), 1 - Int(@value), 3 * Int(@value)] }
+
+fn Attempt.arguments(self) -> Text {
+  command = if @place == 0 { "background" } else { "log" }
+  position = if @place == 0 { "" } else { "{@place}" }
+  numbers = @components().map(n => "{n}").join(" ")
+  flag = if @replace { "--replace" } else { "" }
+  "lab {command} {@specimen.text} {@step.name} {position} {numbers} {flag}"
+}
+
+fn counted_in(kept: [Attempt], specimen: Specimen, step: Step, place: Int) -> Attempt? {
+  kept.filter(had => had.specimen == specimen and had.step == step and had.place == place).last()
+}
+
+// The spec's rule in whole numbers. Dividing by 1 or 2 is exact.
+fn expected_moment(kept: [Attempt], specimen: Specimen, step: Step) -> Text? {
+  background = try counted_in(kept, specimen, step, 0)
+  var sums = background.components().map(n => -n * specimen.positions)
+  for place in 1..=specimen.positions {
+    reading = try counted_in(kept, specimen, step, place)
+    for axis, n in reading.components() { sums[axis] += n }
+  }
+
+  sums.map(sum => "{F64(sum) / F64(specimen.positions)}").join(",")
+}
+
+test "matches a simple model" (attempts: List<Attempt>) with scenarios {
+  with_specimen(() => {
+    _ = spinner("start B --positions 1")
+    var kept = List<Attempt>()
+    for attempt in attempts {
+      earlier = counted_in(kept, attempt.specimen, attempt.step, attempt.place)
+      is_repeat = earlier?.value == attempt.value
+      is_new = not is_repeat
+        and attempt.place <= attempt.specimen.positions
+        and attempt.replace == (earlier is not none)
+      expect run_command(attempt.arguments()).exit_code == if is_new or is_repeat { 0 } else { 1 }
+      if is_new { kept.push(attempt) }
+    }
+
+    power_loss()
+    for specimen in Specimen.all {
+      own = kept.filter(attempt => attempt.specimen == specimen)
+      var readings = List<Text>(), steps = List<Step>()
+      for at, attempt in own {
+        slot = if attempt.place == 0 { "background" } else { "position {attempt.place}" }
+        numbers = attempt.components().map(n => "{n}").join(" ")
+        was_replaced = counted_in(own[at + 1..], specimen, attempt.step, attempt.place) is not none
+        readings.push(
+          "{attempt.step.name} {slot} {numbers}{if was_replaced { " replaced" } else { "" }}"
+        )
+        steps.push_unique(attempt.step)
+      }
+
+      expect spinner("readings {specimen.text}")
+          .lines()[1..]
+          .map(line => line.words().list().join(" "))
+        == readings
+      expect spinner("export {specimen.text}")
+          .lines()[1..]
+          .map(line => line.split(',').list()[..4].join(","))
+        == steps.filter_map(step => "{step.name},{try expected_moment(kept, specimen, step)}")
+    }
+  })
+}
