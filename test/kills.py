@@ -1,0 +1,63 @@
+#!/usr/bin/env python3
+"""Four technicians share one journal, and their commands are killed at random moments."""
+import os
+import random
+import subprocess
+import time
+from concurrent.futures import ThreadPoolExecutor
+
+COMMAND = [os.environ["PROGRAM"], "lab"]
+POSITIONS = 6
+STEPS = 20
+
+
+def spinner(*arguments):
+    done = subprocess.run([*COMMAND, *arguments], capture_output=True, text=True, timeout=60)
+    assert done.returncode == 0, (arguments, done.stderr)
+    return done.stdout.splitlines()
+
+
+def log_despite_kill(rng, arguments):
+    """Repeats the command only if it wasn't confirmed, as a technician would."""
+    process = subprocess.Popen([*COMMAND, *arguments], stdout=subprocess.PIPE, stderr=subprocess.PIPE)
+    time.sleep(rng.uniform(0, 0.01))
+    process.kill()
+    printed, errors = process.communicate()
+    assert process.returncode in (0, -9), (arguments, errors)
+    if not printed:
+        spinner(*arguments)
+
+
+def measure(specimen):
+    rng = random.Random(specimen)
+    spinner("start", specimen, "--positions", str(POSITIONS))
+    readings, path = [], []
+    for level in range(STEPS):
+        step = f"AF{level * 5}"
+        background, *moments = [[rng.gauss(0, 1e-6) for _ in "xyz"] for _ in range(POSITIONS + 1)]
+        if level % 7 == 3:
+            moments.pop()  # This step is abandoned with a position missing.
+        else:
+            sums = [0.0, 0.0, 0.0]
+            for moment in moments:
+                sums = [total + part for total, part in zip(sums, moment)]
+            path.append((step, [total / POSITIONS - part for total, part in zip(sums, background)]))
+
+        log_despite_kill(rng, ["background", specimen, step, *map(repr, background)])
+        readings.append(([step, "background"], background))
+        for position, moment in enumerate(moments, 1):
+            log_despite_kill(rng, ["log", specimen, step, str(position), *map(repr, moment)])
+            readings.append(([step, "position", str(position)], moment))
+
+    return readings, path
+
+
+specimens = ["A", "B", "C", "D"]
+with ThreadPoolExecutor(len(specimens)) as pool:
+    runs = list(pool.map(measure, specimens))
+
+for specimen, (readings, path) in zip(specimens, runs):
+    rows = [line.split() for line in spinner("readings", specimen)[1:]]
+    assert [(row[:-3], list(map(float, row[-3:]))) for row in rows] == readings, specimen
+    rows = [line.split(",") for line in spinner("export", specimen)[1:]]
+    assert [(row[0], list(map(float, row[1:4]))) for row in rows] == path, specimen
