@@ -14,3 +14,14 @@
 4. A step's moment is the mean of its position readings minus its background, component by component. No other step's or specimen's readings affect it.
 5. A slip of mine can't silently overwrite a reading.
 6. If the journal is damaged, I'm told, and not given part of it as if it were all.
+
+## Other rules
+- A specimen's or a step's name is any one word without control characters, and case matters. A step's name isn't interpreted, so the path is in the order of each step's first reading.
+- A step's readings may come in any order, even between another step's.
+- A specimen's number of positions can't be changed once it's started.
+- Logging the same values again for a position or a background succeeds and adds nothing. Different values are refused without `--replace`, and `--replace` is refused if there's nothing to replace.
+- `readings` includes the raw readings of incomplete steps, and marks those that were replaced.
+- Each component has to be from -1e30 to 1e30, so that no mean can overflow.
+- Angles are in degrees, in the specimen's axes. Declination runs from +x toward +y, from 0 to under 360, and inclination is positive toward +z. An angle that's undefined is an empty cell.
+- A command waits for any other that's writing to the same journal.
+- If the disk doesn't confirm a write, the command exits with 3 and says to run it again. The reading may or may not have been kept.
