@@ -58,8 +58,9 @@ A record also decodes to exactly what was encoded.
 ## What's only tested
 - Confirmed readings survive kills, power cuts and disk failures, and are replayed in order to the
   right specimen. Commands that run at the same time take turns.
-- A damaged or shortened journal is refused. But between a crash and the next `start`, `log` or
-  `background`, damage to the last record can look like an interrupted write, and drop it.
+- A damaged or shortened journal is refused. But a lost end is only noticed by the length in
+  readings.end. If that file is gone, or a crash has cleared it and nothing has been logged since, a
+  lost end or a damaged last record looks like an interrupted write.
 - Reading the command line, printing the tables and the CSV, and the magnitude and angles.
 
 Names, positions and the range of each number are checked as they come in.
