@@ -1,7 +1,7 @@
 // These tests run the real main on a simulated machine.
 import server/scenarios {
-  CommandResult, check_all_or_nothing, check_concurrent, power_loss, read_file, read_file_bytes,
-  remove_file, run_command, set_disk_fault, write_file, start_command,
+  CommandResult, DiskFault, check_all_or_nothing, check_concurrent, power_loss, read_file,
+  read_file_bytes, remove_file, run_command, set_disk_fault, write_file, start_command,
 }
 
 // Runs a command on the journal lab, and expects it to succeed. Returns what it printed.
@@ -292,6 +292,53 @@ test "a lost file never passes for a shorter journal" with scenarios {
     readings = spinner("readings A")
     remove_file("lab/{file}")
     expect_intact_or_refused(readings)
+  })
+}
+
+// What may be left of a file.
+type Remains = nothing | no_bytes | first_byte | first_line | zeros
+
+fn reduce_file(path: Str, remains: Remains) {
+  contents = read_file_bytes(path) else panic("the scene has that file")
+  match remains {
+    :nothing => remove_file(path)
+    :no_bytes => write_file(path, "")
+    :first_byte => write_file(path, contents[..1])
+    :first_line => write_file(path, contents[..15])
+    :zeros => write_file(path, [0; 16])
+  }
+}
+
+test "a journal that has lost all its records doesn't pass for a new one" with scenarios {
+  first = each(Remains.all)
+  second = each(Remains.all)
+  is_note_empty = each(false, true)
+  with_step_nearly_done(() => {
+    reduce_file("lab/readings.0", first)
+    reduce_file("lab/readings.1", second)
+    if is_note_empty { reduce_file("lab/readings.end", :no_bytes) }
+    files = log_contents()
+    note = read_file_bytes("lab/readings.end")
+
+    for command in ["lab steps A", Action.finish_step.arguments, "lab start A --positions 2"] {
+      expect run_command(command)
+        == failure(3, "the journal is damaged: readings.0 and readings.1 have lost their records")
+      expect log_contents() == files and read_file_bytes("lab/readings.end") == note
+    }
+  })
+}
+
+test "a disk that fails as a journal is created doesn't leave it looking damaged" with scenarios {
+  fault = each(DiskFault.full, DiskFault.error_after(each(0..10)))
+  scenarios.run(main, autostart: false, () => {
+    set_disk_fault(fault, optional: true)
+    _ = run_command("lab start A --positions 1")
+    set_disk_fault(:ok)
+
+    // This opens and closes the log, and adds no record to it.
+    expect not run_command("lab log B NRM 1 1 2 3").stderr.contains("damaged")
+    _ = spinner("start A --positions 1")
+    expect spinner("readings A") == "step  reading  x  y  z\n"
   })
 }
 

@@ -16,6 +16,13 @@ const log_name = "readings"
 // The files that the log takes turns to use.
 const log_files: List<Text> = ["{log_name}.0", "{log_name}.1"]
 
+// The file in which the log notes its length. It's only created once the log has a record.
+const length_note = "{log_name}.end"
+
+// A log with even one record is longer than this, and a file that the log would take for a new one
+// is shorter.
+const min_log_bytes = 32
+
 data Entry { specimen: Name, event: Event }
 Entry is Bytes { is_saved = true }
 
@@ -43,11 +50,26 @@ fn access<T>(work: fn() -> T fails io.Error | error.Error) -> T fails Failure {
 
 // Opening a log would create it, which a mistyped folder shouldn't do.
 fn check_exists(folder: Path) {
-  for file in log_files {
+  for file in log_files + [length_note] {
     if access(() => io.exists("{folder}/{file}")) { return }
   }
 
   fail Failure.no_journal
+}
+
+// If both of its files are missing or all but empty, the log takes that for a creation that was
+// interrupted. It then begins afresh, and removes the note that shows that there were records.
+fn check_not_emptied(folder: Path) {
+  if not access(() => io.exists("{folder}/{length_note}")) { return }
+  for file in log_files {
+    if access(() => io.stat("{folder}/{file}")) is some(stat) and stat.size >= min_log_bytes {
+      return
+    }
+  }
+
+  fail Failure.unavailable(
+    "the journal is damaged: {log_files.join(" and ")} have lost their records"
+  )
 }
 
 // Applies a record to the run if it's this specimen's. Returns false if it makes no sense, which
@@ -65,6 +87,7 @@ fn replay(edit run: Run?, specimen: Name, saved: [u8]) -> Bool {
 pub fn load(folder: Path, specimen: Name) -> Run fails Failure | Refusal {
   check_exists(folder)
   _turn = access(() => io.lock("{folder}/", shared: true))
+  check_not_emptied(folder)
 
   // A command that was killed may have left a reading that isn't on disk yet. Once it's been shown,
   // the technician will rely on it.
@@ -79,6 +102,7 @@ pub fn load(folder: Path, specimen: Name) -> Run fails Failure | Refusal {
 pub fn record(folder: Path, specimen: Name, event: Event) -> Confirmation fails Failure | Refusal {
   if event is :started(_) { access(() => io.make_folders(folder)) } else { check_exists(folder) }
   _turn = access(() => io.lock("{folder}/"))
+  check_not_emptied(folder)
   var run: Run? = none
   var log = access(() => {
     wal.open_existing(folder, log_name, saved => replay(edit run, specimen, saved))
