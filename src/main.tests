@@ -1,7 +1,7 @@
 // These tests run the real main on a simulated machine.
 import server/scenarios {
-  CommandResult, DiskFault, check_all_or_nothing, check_concurrent, power_loss, read_file,
-  read_file_bytes, remove_file, run_command, set_disk_fault, write_file, start_command,
+  CommandResult, DiskFault, check_all_or_nothing, check_concurrent, main_host, power_loss,
+  read_file, read_file_bytes, remove_file, run_command, set_disk_fault, write_file, start_command,
 }
 
 // Runs a command on the journal lab, and expects it to succeed. Returns what it printed.
@@ -249,10 +249,10 @@ test "two commands at once act as if one ran after the other" with scenarios {
   })
 }
 
+const log_paths: List<Text> = ["lab/readings.0", "lab/readings.1"]
+
 // A missing file counts as empty, since opening the log creates it.
-fn log_contents() -> List<List<u8>> {
-  ["lab/readings.0", "lab/readings.1"].map(file => read_file_bytes(file) else [])
-}
+fn log_contents() -> List<List<u8>> { log_paths.map(file => read_file_bytes(file) else []) }
 
 // Expects that the journal either still shows what it did, or is reported as unusable and left
 // alone.
@@ -272,26 +272,65 @@ fn expect_intact_or_refused(readings: Str) {
   }
 }
 
-test "a changed byte or a lost end never passes for a shorter journal" with scenarios {
-  // The records end before byte 280, and the rest of the file is padding.
-  at = each(0..280)
-  is_cut = each(true, false)
-  with_step_nearly_done(() => {
-    readings = spinner("readings A")
-    var contents = read_file_bytes("lab/readings.0") else panic("the scene has a journal")
-    expect contents[280..].all(byte => byte == 0)
-    if is_cut { contents.truncate(at) } else { contents[at] ^= 1 }
-    write_file("lab/readings.0", contents)
-    expect_intact_or_refused(readings)
+// Expects that just one of the two files has the records, and returns its path.
+fn file_with_log() -> Text {
+  with_records = log_paths.filter(file => (read_file_bytes(file) else []).size > 64)
+  expect with_records.size == 1
+  with_records[0]
+}
+
+// Returns a log's contents without the zeros that pad it.
+fn written_part(file: Str) -> List<u8> {
+  var contents = read_file_bytes(file) else panic("the scene has a journal")
+  while contents.last() == 0 { _ = contents.pop() }
+  contents
+}
+
+// Leaves the journal as a power cut would, halfway through writing a record for another specimen.
+fn tear_write() {
+  file = file_with_log()
+  note = read_file_bytes("lab/readings.end") else panic("the scene has a journal")
+  _ = spinner("start torn-specimen --positions 1")
+  contents = written_part(file)
+  cut = contents.find_bytes("torn-specimen") else panic("the record was written")
+  write_file(file, contents[..cut])
+  write_file("lab/readings.end", note)
+
+  // Otherwise a later power cut could undo those edits.
+  main_host().run_function(() => io.sync_tree("lab") catch e { panic("{e}") })
+}
+
+// Like `with_step_nearly_done`, after this many torn writes. Each makes the next write move the log
+// to its other file. The scene gets the file that the log is in.
+fn with_log_moved(moves: Int, scene: fn(Str)) {
+  with_specimen(() => {
+    if moves == 2 { tear_write() }
+    _ = spinner("background A NRM 1 1 1")
+    if moves >= 1 { tear_write() }
+    _ = spinner("log A NRM 1 2 4 6")
+    expect file_with_log() == log_paths[moves % 2]
+    expect spinner("readings A") == nearly_done_readings
+    scene(log_paths[moves % 2])
   })
 }
 
-test "a lost file never passes for a shorter journal" with scenarios {
-  file = each("readings.0", "readings.1", "readings.end")
-  with_step_nearly_done(() => {
-    readings = spinner("readings A")
-    remove_file("lab/{file}")
-    expect_intact_or_refused(readings)
+const nearly_done_readings = """
+  step  reading     x  y  z
+  NRM   background  1  1  1
+  NRM   position 1  2  4  6
+
+  """
+
+test "a changed byte or a lost end never passes for a shorter journal" with scenarios {
+  moves = each(0..=2)
+  at = each(0..340)
+  is_cut = each(true, false)
+  with_log_moved(moves, file => {
+    var contents = read_file_bytes(file) else panic("the scene has a journal")
+    expect contents[330..].all(byte => byte == 0)  // The rest of the file is padding.
+    if is_cut { contents.truncate(at) } else { contents[at] ^= 1 }
+    write_file(file, contents)
+    expect_intact_or_refused(nearly_done_readings)
   })
 }
 
@@ -309,11 +348,53 @@ fn reduce_file(path: Str, remains: Remains) {
   }
 }
 
+test "a lost or emptied file never passes for a shorter journal" with scenarios {
+  moves = each(0..=2)
+  file = each("readings.0", "readings.1", "readings.end")
+  remains = each(Remains.all)
+  with_log_moved(moves, _ => {
+    reduce_file("lab/{file}", remains)
+    expect_intact_or_refused(nearly_done_readings)
+  })
+}
+
+test "whatever fails while the log is moved, no reading is lost" with scenarios {
+  moves = each(0, 1)
+  with_log_moved(moves, old_file => {
+    tear_write()
+
+    // An interrupted move can leave a stale copy in the old file, which the next test covers.
+    ignored_files: List<Text> = [old_file, "lab/readings.end", "lab/readings.torn"]
+    check_all_or_nothing(
+      Action.finish_step.arguments,
+      reads: state_commands,
+      ignored_files: ignored_files,
+    )
+  })
+}
+
+test "the copy that an interrupted move leaves is never taken for the journal" with scenarios {
+  remains = each(Remains.nothing, Remains.no_bytes)
+  with_step_nearly_done(() => {
+    tear_write()
+    simulate(() => { _ = run_command(Action.begin_step.arguments) })
+    expect spinner("readings A").starts_with(nearly_done_readings)
+    _ = spinner("background A AF10 1 2 3")
+    _ = spinner("background A AF20 1 2 3")
+    readings = spinner("readings A")
+    file = log_paths.first_where(path => written_part(path).contains("AF20"))
+      else panic("the reading was written")
+    reduce_file(file, remains)
+    expect_intact_or_refused(readings)
+  })
+}
+
 test "a journal that has lost all its records doesn't pass for a new one" with scenarios {
   first = each(Remains.all)
   second = each(Remains.all)
   is_note_empty = each(false, true)
-  with_step_nearly_done(() => {
+  moves = each(0, 1)
+  with_log_moved(moves, _ => {
     reduce_file("lab/readings.0", first)
     reduce_file("lab/readings.1", second)
     if is_note_empty { reduce_file("lab/readings.end", :no_bytes) }

@@ -1,6 +1,9 @@
 // The storage engine. A journal is a folder with one write-ahead log, which holds every specimen's
-// events in the order that they were confirmed. Nothing else is saved, and nothing is ever
-// rewritten: each call rebuilds a specimen's run by replaying the log.
+// events in the order that they were confirmed. No other state is saved: each call rebuilds a
+// specimen's run by replaying the log.
+//
+// No record is ever changed or dropped, but they don't stay in one file. The first write after an
+// interrupted one copies the whole log to its other file, and then erases the old one.
 pub module
 
 import bytes { Bytes }
