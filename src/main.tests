@@ -204,13 +204,14 @@ test "whatever fails, a command is logged whole or not at all" with scenarios {
 
 test "a reading is kept even if the note of the log's length is lost" with scenarios {
   with_step_nearly_done(() => {
+    old_note = read_file("lab/readings.end")
     outcome = simulate(
-      replay: "error(Disk.sync, 2, failed(other))",
+      replay: "error(Disk.sync, 2, failed(other)), error(Disk.sync_yielding, 2, failed(other))",
       () => run_command(Action.finish_step.arguments),
     )
     expect outcome.exit_code == 0
     power_loss()
-    expect read_file("lab/readings.end") == ""
+    expect read_file("lab/readings.end") == old_note
     expect spinner("export A").contains("\nNRM,2,4,6,")
     expect spinner("log A NRM 2 4 6 8").starts_with("already logged")
   })
@@ -331,6 +332,18 @@ test "a changed byte or a lost end never passes for a shorter journal" with scen
     if is_cut { contents.truncate(at) } else { contents[at] ^= 1 }
     write_file(file, contents)
     expect_intact_or_refused(nearly_done_readings)
+  })
+}
+
+test "a lost end is still noticed after a power cut" with scenarios {
+  moves = each(0..=2)
+  with_log_moved(moves, file => {
+    power_loss()
+    contents = written_part(file)
+    within_last_record = contents.size - 40
+    write_file(file, contents[..within_last_record])
+    outcome = run_command("lab readings A")
+    expect (outcome.exit_code, outcome.stdout) == (3, "")
   })
 }
 

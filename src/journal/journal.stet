@@ -114,12 +114,17 @@ pub fn record(folder: Path, specimen: Name, event: Event) -> Confirmation fails 
   // A `BlockingLog` would be simpler, but only `run_writer` notes the log's length as it closes.
   // Without that, a journal that has lost its end would pass for one that a crash interrupted.
   log.disable_checkpoints()
-  with wal.Wal = edit log {
+  confirmation = with wal.Wal = edit log {
     tasks.cancel_when(
       () => append(run.take(), Entry { specimen, event }),
       () => wal.run_writer(_ => false, _ => true),
     )
   }
+
+  // The log doesn't sync that note, so a power cut would lose it. The event is on disk even if this
+  // fails, and the next write notes the length again.
+  io.sync("{folder}/{length_note}") catch _ {}
+  confirmation
 }
 
 fn append(take run: Run?, entry: Entry) -> Confirmation fails Failure | Refusal {
