@@ -6,8 +6,44 @@ import ./runs { Position, Reading, Refusal, Run }
 
 pub type Event = started(positions: Position) | measured(Reading) | remeasured(Reading)
 
+// Whether the event would change the run, in a way that a technician may.
+pub spec fn may_follow(run: Run?, event: Event) -> Bool {
+  match event {
+    :started(_) => run is none
+    :measured(reading) => run is some(begun)
+      and begun.has_slot(reading.slot)
+      and not runs.was_read(begun.readings, reading.step, reading.slot)
+    :remeasured(reading) => run is some(begun)
+      and runs.latest(begun.readings, reading.step, reading.slot) is some(earlier)
+      and earlier != reading.moment
+  }
+}
+
+// Whether the run is as the event says: it has that many positions, or that reading is the one that
+// counts for its slot.
+pub spec fn is_in_effect(run: Run?, event: Event) -> Bool {
+  run is some(begun) and match event {
+    :started(positions) => begun.positions == positions
+    :measured(reading) | :remeasured(reading) =>
+      runs.latest(begun.readings, reading.step, reading.slot) == reading.moment
+  }
+}
+
+pub spec fn readings_of(run: Run?) -> [Reading] {
+  if run is some(begun) { begun.readings } else { [] }
+}
+
+pub spec fn readings_in(event: Event) -> [Reading] {
+  if event is :measured(reading) | :remeasured(reading) { [reading] } else { [] }
+}
+
 // Decides whether a technician's event should be logged. Returns false if it's there already.
 pub fn is_new(run: Run?, event: Event) -> Bool fails Refusal {
+  claim succeeds == (may_follow(run, event) or is_in_effect(run, event))
+  claim if succeeds {
+    result == may_follow(run, event) and result != is_in_effect(run, event)
+  }
+
   // Only a technician who asks for it can overwrite a reading.
   claim if succeeds and result and event is :measured(reading) {
     not readings_of(run)
@@ -26,22 +62,16 @@ pub fn is_new(run: Run?, event: Event) -> Bool fails Refusal {
   }
 }
 
-spec fn readings_of(run: Run?) -> [Reading] {
-  if run is some(begun) { begun.readings } else { [] }
-}
-
 // Applies an event that has been logged.
 pub fn apply(edit run: Run?, event: Event) fails Refusal {
   // An event adds its own reading at the end, and leaves the earlier ones as they were.
   claim identical(
     readings_of(run),
-    if succeeds and event is :measured(reading) | :remeasured(reading) {
-      readings_of(old run) + [reading]
-    } else {
-      readings_of(old run)
-    },
+    if succeeds { readings_of(old run) + readings_in(event) } else { readings_of(old run) },
   )
   claim if old run is some(before) { run is some(now) and now.positions == before.positions }
+  claim if may_follow(old run, event) { succeeds }
+  claim if succeeds { is_in_effect(run, event) }
 
   match event {
     :started(positions) => {

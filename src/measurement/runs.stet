@@ -31,6 +31,7 @@ pub type Run {
   counted: Map<(Name, Slot), Raw> = Map(),
   steps: Set<Name> = Set(),
 }
+  claim every reading in @readings { @has_slot(reading.slot) }
   claim @steps.keys() == steps_begun(@readings)
   claim every step: Name {
     every slot: Slot {
@@ -42,12 +43,12 @@ pub fn is_one_word(text: Str) -> Bool {
   not text.is_empty() and not text.chars.any(c => c.is_space() or c.is_unsafe_to_print())
 }
 
-spec fn was_read(readings: [Reading], step: Name, slot: Slot) -> Bool {
+pub spec fn was_read(readings: [Reading], step: Name, slot: Slot) -> Bool {
   readings.any(reading => reading.step == step and reading.slot == slot)
 }
 
 // The moment that counts for a slot is the last one that was logged for it.
-spec fn latest(readings: [Reading], step: Name, slot: Slot) -> Raw? {
+pub spec fn latest(readings: [Reading], step: Name, slot: Slot) -> Raw? {
   claim (result is not none) == was_read(readings, step, slot)
 
   last = try readings.last()
@@ -68,6 +69,10 @@ spec fn steps_begun(readings: [Reading]) -> [Name] {
   last = readings.last() else return []
   earlier = steps_begun(readings[..readings.size - 1])
   if earlier.has(last.step) { earlier } else { earlier + [last.step] }
+}
+
+pub spec fn Run.has_slot(self, slot: Slot) -> Bool {
+  if slot is :position(position) { position <= @positions } else { true }
 }
 
 spec fn Run.is_complete(self, step: Name) -> Bool {
