@@ -450,10 +450,10 @@ test "on a full disk, a reading is refused and the journal can still be read" wi
   })
 }
 
-// There are few names, so that generated commands often meet.
+// There are few names, so that generated commands often meet, and one begins with the other.
 table Specimen | text: Str | positions: Int {
   a            | "A"       | 2
-  b            | "B"       | 1
+  a1           | "A1"      | 1
 }
 
 type Step = nrm | af10
@@ -491,7 +491,7 @@ fn expected_moment(kept: [Attempt], specimen: Specimen, step: Step) -> Text? {
 
 test "matches a simple model" (attempts: List<Attempt>) with scenarios {
   with_specimen(() => {
-    _ = spinner("start B --positions 1")
+    _ = spinner("start A1 --positions 1")
     var kept = List<Attempt>()
     for attempt in attempts {
       earlier = counted_in(kept, attempt.specimen, attempt.step, attempt.place)

@@ -11,7 +11,7 @@ import error
 import io
 import tasks
 import measurement/events { Event }
-import measurement/runs { Name, Refusal, Run }
+import measurement/runs { Name, Reading, Refusal, Run }
 import server/wal
 
 const log_name = "readings"
@@ -75,19 +75,59 @@ fn check_not_emptied(folder: Path) {
   )
 }
 
-// Applies a record to the run if it's this specimen's. Returns false if it makes no sense, which
-// the log reports as damage.
-fn replay(edit run: Run?, specimen: Name, saved: [u8]) -> Bool {
-  entry = bytes.try_decode<Entry>(saved) else return false
-  if entry.specimen == specimen {
-    events.apply(edit run, entry.event) catch _ { return false }
+// One specimen's run, as far as the journal has been replayed.
+type Replay {
+  specimen: Name,
+  run: Run? = none,
+  entries: ProofOnly<List<Entry>> = proof_only([]),  // every specimen's, in the journal's order
+}
+  // The run has exactly the specimen's own readings, in order, and its own number of positions.
+  claim identical(events.readings_of(@run), own_readings(@entries, @specimen))
+  claim (@run is not none) == @entries.any(entry => entry.specimen == @specimen)
+  claim every entry in @entries {
+    if entry.specimen == @specimen and entry.event is :started(positions) {
+      @run?.positions == positions
+    }
   }
 
+spec fn own_readings(entries: [Entry], specimen: Name) -> [Reading] {
+  entries
+    .filter(entry => entry.specimen == specimen)
+    .flat_map(entry => events.readings_in(entry.event))
+}
+
+// Replays the next record. Returns false if it makes no sense, which the log reports as damage.
+fn Replay.add(edit self, saved: [u8]) -> Bool {
+  spec decoded = bytes.try_decode<Entry>(saved)
+  claim @specimen == old @specimen
+  claim if result {
+    decoded is some(entry) and identical(@entries, old @entries + [entry])
+  }
+
+  // Whatever could have been logged is replayed.
+  claim if decoded is some(entry) {
+    if entry.specimen != @specimen or events.may_follow(old @run, entry.event) { result }
+  }
+
+  entry = bytes.try_decode<Entry>(saved) else return false
+  if entry.specimen == @specimen {
+    events.apply(edit @run, entry.event) catch _ { return false }
+  }
+
+  @entries = proof_only(@entries + [entry])
   true
 }
 
+fn Replay.into_run(take self) -> Run? { @run }
+
 // Replays the journal, and returns the specimen's run.
 pub fn load(folder: Path, specimen: Name) -> Run fails Failure | Refusal {
+  claim if succeeds {
+    wal.read returned _
+      and last Replay.into_run(replayed) returned _
+      and identical(result.readings, own_readings(replayed.entries, specimen))
+  }
+
   check_exists(folder)
   _turn = access(() => io.lock("{folder}/", shared: true))
   check_not_emptied(folder)
@@ -96,9 +136,9 @@ pub fn load(folder: Path, specimen: Name) -> Run fails Failure | Refusal {
   // the technician will rely on it.
   for file in log_files { access(() => io.sync("{folder}/{file}")) }
 
-  var run: Run? = none
-  access(() => wal.read(folder, log_name, saved => replay(edit run, specimen, saved)))
-  run else fail Refusal.not_started
+  var replay = Replay { specimen }
+  access(() => wal.read(folder, log_name, saved => replay.add(saved)))
+  replay.into_run() else fail Refusal.not_started
 }
 
 // Logs an event, and returns once it's on disk. Starting a run creates the journal if need be.
@@ -106,10 +146,12 @@ pub fn record(folder: Path, specimen: Name, event: Event) -> Confirmation fails 
   if event is :started(_) { access(() => io.make_folders(folder)) } else { check_exists(folder) }
   _turn = access(() => io.lock("{folder}/"))
   check_not_emptied(folder)
-  var run: Run? = none
+  var replay = Replay { specimen }
   var log = access(() => {
-    wal.open_existing(folder, log_name, saved => replay(edit run, specimen, saved))
+    wal.open_existing(folder, log_name, saved => replay.add(saved))
   })
+
+  var run = replay.into_run()
 
   // A `BlockingLog` would be simpler, but only `run_writer` notes the log's length as it closes.
   // Without that, a journal that has lost its end would pass for one that a crash interrupted.

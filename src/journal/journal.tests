@@ -25,6 +25,22 @@ test "replay gives each specimen its own readings, in order" {
   expect load("lab", "C") fails :not_started
 }
 
+test "specimens whose names are alike are kept apart" {
+  names: List<Name> = ["BX-1", "BX-10", "bx-1", "X-1", "BX-01", "BX-2"]
+  for at, name in names { _ = record("lab", name, :started(at + 1)) }
+  for slot in [Slot.background, Slot.position(1)] {
+    for at, name in names { _ = record("lab", name, :measured(reading(slot, F64(at)))) }
+  }
+
+  for at, name in names {
+    run = load("lab", name)
+    expect run.positions == at + 1
+    expect run.readings == [reading(:background, F64(at)), reading(:position(1), F64(at))]
+  }
+
+  expect load("lab", each("BX", "BX-100")) fails :not_started
+}
+
 test "neither a repeat nor a refused reading is logged" {
   first = reading(:position(1), 1.0)
   _ = record("lab", "A", :started(2))
