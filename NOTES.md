@@ -26,3 +26,4 @@
 - A command waits for any other that's writing to the same journal.
 - If the disk doesn't confirm a write, the command exits with 3 and says to run it again. The reading may or may not have been kept.
 - A journal whose log files are both missing or emptied is damaged, and not new, while readings.end is there. Every command refuses it, `start` included, and changes nothing.
+- A record that no command could have logged at that point, such as a doubled one, is damage. Only its own specimen's commands notice it, unless it can't be decoded at all.

@@ -335,6 +335,22 @@ test "a changed byte or a lost end never passes for a shorter journal" with scen
   })
 }
 
+test "a whole record that's doubled or lost never changes the readings" with scenarios {
+  moves = each(0..=2)
+  copies = each(0, 2)
+  with_log_moved(moves, file => {
+    lines = written_part(file).split('\n').map(line => copy line)
+
+    // A record is a line and the blank one before it.
+    at = each(0..lines.size - 1)
+    var edited = copy lines[..at]
+    for _ in 0..copies { edited.extend(lines[at..at + 2]) }
+    edited.extend(lines[at + 2..])
+    write_file(file, edited.join("\n"))
+    expect_intact_or_refused(nearly_done_readings)
+  })
+}
+
 test "a lost end is still noticed after a power cut" with scenarios {
   moves = each(0..=2)
   with_log_moved(moves, file => {

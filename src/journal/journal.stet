@@ -104,13 +104,15 @@ fn Replay.add(edit self, saved: [u8]) -> Bool {
     decoded is some(entry) and identical(@entries, old @entries + [entry])
   }
 
-  // Whatever could have been logged is replayed.
+  // Whatever could have been logged is replayed, and nothing else. So a record that damage has
+  // doubled can't double a reading, or bring back one that was replaced.
   claim if decoded is some(entry) {
-    if entry.specimen != @specimen or events.may_follow(old @run, entry.event) { result }
+    result == (entry.specimen != @specimen or events.may_follow(old @run, entry.event))
   }
 
   entry = bytes.try_decode<Entry>(saved) else return false
   if entry.specimen == @specimen {
+    if not (events.is_new(@run, entry.event) catch _ { false }) { return false }
     events.apply(edit @run, entry.event) catch _ { return false }
   }
 

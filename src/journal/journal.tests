@@ -57,10 +57,21 @@ test "only starting a run creates a journal" {
   expect not io.exists("lab")
 }
 
+fn saved_for_a(event: Event) -> List<u8> { bytes.encode(Entry { specimen: "A", event }) }
+
 test "a record that makes no sense is damage, and isn't skipped" {
-  stray = Entry { specimen: "A", event: :measured(reading(:position(3), 1.0)) }
-  saved = each(bytes.encode(stray), copy "nonsense".bytes)
+  first = reading(:position(1), 1.0)
+  saved = each(
+    copy "nonsense".bytes,
+    saved_for_a(:measured(reading(:position(3), 1.0))),
+    saved_for_a(:started(2)),
+    saved_for_a(:measured(first)),
+    saved_for_a(:remeasured(first)),
+    saved_for_a(:measured(reading(:position(1), 2.0))),
+    saved_for_a(:remeasured(reading(:position(2), 2.0))),
+  )
   _ = record("lab", "A", :started(2))
+  _ = record("lab", "A", :measured(first))
   var log = wal.open_blocking("lab", log_name, _ => true)
   log.append(saved)
   ended(log)
