@@ -145,6 +145,20 @@ pub fn load(folder: Path, specimen: Name) -> Run fails Failure | Refusal {
 
 // Logs an event, and returns once it's on disk. Starting a run creates the journal if need be.
 pub fn record(folder: Path, specimen: Name, event: Event) -> Confirmation fails Failure | Refusal {
+  // The event is judged by the specimen's own replayed run, and is saved under its name.
+  claim before append(run, entry) {
+    identical(entry, Entry { specimen, event })
+      and last Replay.into_run(replayed) returned _
+      and replayed.specimen == specimen
+      and identical(run, replayed.run)
+  }
+
+  claim if succeeds {
+    last append returned confirmation and identical(result, confirmation)
+  }
+
+  claim never uses wal.write except [append]
+
   if event is :started(_) { access(() => io.make_folders(folder)) } else { check_exists(folder) }
   _turn = access(() => io.lock("{folder}/"))
   check_not_emptied(folder)
@@ -173,11 +187,33 @@ pub fn record(folder: Path, specimen: Name, event: Event) -> Confirmation fails 
 
 fn append(take run: Run?, entry: Entry) -> Confirmation fails Failure | Refusal {
   claim before wal.write(saved) {
-    events.is_new returned true and bytes.spells(saved, entry) and not wal.write called
+    events.may_follow(run, entry.event) and bytes.spells(saved, entry) and not wal.write called
   }
 
-  claim after wal.write(_) returned _ {
-    if succeeds { wal.wait_synced returned true }
+  // An event that's confirmed has been written now or was there before, and one that's refused is
+  // never written.
+  claim if succeeds {
+    result.was_repeat == events.is_in_effect(run, entry.event)
+      and (result.was_repeat or wal.write returned _)
+  }
+
+  claim if fails Refusal or fails Failure.unavailable(_) { wal.write never returned _ }
+  claim (fails Refusal)
+    == not (events.may_follow(run, entry.event) or events.is_in_effect(run, entry.event))
+
+  // It's only confirmed once everything that has been written is on disk.
+  claim before wal.write(_) { not wal.last_seq called }
+  claim if succeeds {
+    last wal.last_seq returned newest and wal.wait_synced(newest) returned true
+  }
+
+  claim if succeeds {
+    events.is_in_effect(result.run, entry.event)
+      and identical(
+        result.run.readings,
+        events.readings_of(run)
+          + if result.was_repeat { [] } else { events.readings_in(entry.event) },
+      )
   }
 
   is_new = events.is_new(run, entry.event)
