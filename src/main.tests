@@ -123,7 +123,7 @@ test "a step is listed once its last reading is logged, and no sooner" with scen
   })
 }
 
-test "the export has each completed step in full, and no other" with scenarios {
+test "the list and the export have each completed step, and no other" with scenarios {
   with_specimen(() => {
     for command in [
       "background A NRM 1 1 1",
@@ -146,6 +146,12 @@ test "the export has each completed step in full, and no other" with scenarios {
       "NRM,0,-3,0,3,270,0",
       `"AF7,5",0,0,0.15000000000000002,0.15000000000000002,,90`,
       "AF90,0,0,0,0,,",
+    ]
+    expect spinner("steps A").lines() == [
+      "step            x            y           z   magnitude",
+      "NRM    0.0000e+00  -3.0000e+00  0.0000e+00  3.0000e+00",
+      "AF7,5  0.0000e+00   0.0000e+00  1.5000e-01  1.5000e-01",
+      "AF90   0.0000e+00   0.0000e+00  0.0000e+00  0.0000e+00",
     ]
   })
 }
@@ -505,6 +511,13 @@ fn expected_moment(kept: [Attempt], specimen: Specimen, step: Step) -> Text? {
   sums.map(sum => "{F64(sum) / F64(specimen.positions)}").join(",")
 }
 
+// Rewrites a row of `steps` as the export has it. The model's moments need under five digits.
+fn listed_step(line: Str) -> Text {
+  cells = line.words().list()
+  numbers = cells[1..4].map(cell => "{cell.to_float() else panic("{cell} isn't a number")}")
+  "{cells[0]},{numbers.join(",")}"
+}
+
 test "matches a simple model" (attempts: List<Attempt>) with scenarios {
   with_specimen(() => {
     _ = spinner("start A1 --positions 1")
@@ -537,10 +550,12 @@ test "matches a simple model" (attempts: List<Attempt>) with scenarios {
           .lines()[1..]
           .map(line => line.words().list().join(" "))
         == readings
+      path = steps.filter_map(step => "{step.name},{try expected_moment(kept, specimen, step)}")
       expect spinner("export {specimen.text}")
           .lines()[1..]
           .map(line => line.split(',').list()[..4].join(","))
-        == steps.filter_map(step => "{step.name},{try expected_moment(kept, specimen, step)}")
+        == path
+      expect spinner("steps {specimen.text}").lines()[1..].map(listed_step) == path
     }
   })
 }

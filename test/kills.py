@@ -61,3 +61,7 @@ for specimen, (readings, path) in zip(specimens, runs):
     assert [(row[:-3], list(map(float, row[-3:]))) for row in rows] == readings, specimen
     rows = [line.split(",") for line in spinner("export", specimen)[1:]]
     assert [(row[0], list(map(float, row[1:4]))) for row in rows] == path, specimen
+    rows = [line.split() for line in spinner("steps", specimen)[1:]]
+    assert [row[:4] for row in rows] == [
+        [step, *(f"{part:.4e}" for part in moment)] for step, moment in path
+    ], specimen

@@ -13,6 +13,8 @@ pub fn slot_name(slot: Slot) -> Text {
 
 // Says whether a step is complete, or else how far it has got.
 pub fn progress(run: Run, step: Name) -> Text {
+  claim (result == "step complete") == run.is_complete(step)
+
   if run.moment_at(step) is not none { return "step complete" }
   slots = Set.of(run.readings.filter(reading => reading.step == step).map(reading => reading.slot))
   positions_read = slots.count(slot => slot is :position(_))
@@ -21,54 +23,113 @@ pub fn progress(run: Run, step: Name) -> Text {
 }
 
 // Each number is printed in full, so it's exactly the one that was logged.
+fn reading_row(reading: Reading, is_replaced: Bool) -> List<Text> {
+  moment = reading.moment
+  var row: List<Text> = [
+    reading.step,
+    slot_name(reading.slot),
+    "{moment.x}",
+    "{moment.y}",
+    "{moment.z}",
+  ]
+  if is_replaced { row.push("replaced") }
+  row
+}
+
+spec fn is_replaced(logged: [Reading], at: Int) -> Bool {
+  any later in at + 1..logged.size {
+    logged[later].step == logged[at].step and logged[later].slot == logged[at].slot
+  }
+}
+
 pub fn readings(logged: [Reading]) -> Text {
+  claim last unicode.format_table(rows, _) returned text
+    and result == text
+    and rows.size == 1 + logged.size
+    and every at in 0..logged.size {
+      rows[1 + at] == reading_row(logged[at], is_replaced(logged, at))
+    }
+
   var rows: List<List<Text>> = [["step", "reading", "x", "y", "z"]]
   var last_for_slot = Map<(Name, Slot), Int>()
-  for at, reading in logged { last_for_slot[(reading.step, reading.slot)] = at }
   for at, reading in logged {
-    moment = reading.moment
-    var row: List<Text> = [
-      reading.step,
-      slot_name(reading.slot),
-      "{moment.x}",
-      "{moment.y}",
-      "{moment.z}",
-    ]
-    if last_for_slot.get((reading.step, reading.slot)) != at { row.push("replaced") }
-    rows.push(row)
+    invariant every done in 0..at {
+      last_for_slot.get((logged[done].step, logged[done].slot)) is some(newest)
+        and done <= newest < at
+        and logged[newest].step == logged[done].step
+        and logged[newest].slot == logged[done].slot
+    }
+
+    last_for_slot[(reading.step, reading.slot)] = at
+  }
+
+  for at, reading in logged {
+    invariant rows.size == 1 + at
+    invariant every done in 0..at {
+      rows[1 + done] == reading_row(logged[done], is_replaced(logged, done))
+    }
+
+    prove (last_for_slot.get((reading.step, reading.slot)) != at) == is_replaced(logged, at)
+    rows.push(reading_row(reading, last_for_slot.get((reading.step, reading.slot)) != at))
   }
 
   unicode.format_table(rows, [:left, :left, :right, :right, :right])
 }
 
 // This is for reading at the bench, so it's rounded to five digits.
-pub fn steps(path: [CompletedStep]) -> Text {
-  var rows: List<List<Text>> = [["step", "x", "y", "z", "magnitude"]]
-  for step in path {
-    moment = step.moment
-    numbers = [moment.x, moment.y, moment.z, moment.magnitude()]
-    rows.push([step.name] + numbers.map(number => printf.format_double(number, 'e', 4)))
-  }
+fn step_row(step: CompletedStep) -> List<Text> {
+  moment = step.moment
+  numbers = [moment.x, moment.y, moment.z, moment.magnitude()]
+  [step.name] + numbers.map(number => printf.format_double(number, 'e', 4))
+}
 
+pub fn steps(path: [CompletedStep]) -> Text {
+  claim last unicode.format_table(rows, _) returned text
+    and result == text
+    and rows.size == 1 + path.size
+    and every at in 0..path.size { rows[1 + at] == step_row(path[at]) }
+
+  var rows: List<List<Text>> = [["step", "x", "y", "z", "magnitude"]]
+  for step in path { rows.push(step_row(step)) }
   unicode.format_table(rows, [:left, :right, :right, :right, :right])
 }
 
-// This is for analysis, so nothing is rounded. An angle that's undefined is an empty cell.
+// An angle that's undefined is an empty cell.
+fn angle_cell(angle: F64?) -> Text {
+  if angle is some(degrees) { "{degrees}" } else { "" }
+}
+
+// This is for analysis, so nothing is rounded.
+fn csv_row(step: CompletedStep) -> [Text; 7] {
+  moment = step.moment
+  [
+    step.name,
+    "{moment.x}",
+    "{moment.y}",
+    "{moment.z}",
+    "{moment.magnitude()}",
+    angle_cell(moment.declination()),
+    angle_cell(moment.inclination()),
+  ]
+}
+
+const csv_header: List<Text> = ["step", "x", "y", "z", "magnitude", "declination", "inclination"]
+
+spec fn csv_line(cells: [Text]) -> [u8] { csv.format_row(cells, cells.size, ',') + ['\n'] }
+
 pub fn path_csv(path: [CompletedStep]) -> Text {
+  claim result.bytes == csv_line(csv_header) + path.flat_map(step => csv_line(csv_row(step)))
+
   var writer = csv.Writer.for_programs(',', :lf)
-  writer.write_row(["step", "x", "y", "z", "magnitude", "declination", "inclination"])
-  for step in path {
-    moment = step.moment
-    writer.write_cell(step.name)
-    for number in [moment.x, moment.y, moment.z, moment.magnitude()] {
-      writer.write_cell("{number}")
-    }
+  writer.write_row(csv_header)
+  for at, step in path {
+    invariant not writer.escapes_formulas()
+      and writer.separator_byte() == ','
+      and writer.row_ending() == :lf
+    invariant writer.pending_text()
+      == csv_line(csv_header) + path[..at].flat_map(done => csv_line(csv_row(done)))
 
-    for angle in [moment.declination(), moment.inclination()] {
-      writer.write_cell(if angle is some(degrees) { "{degrees}" } else { "" })
-    }
-
-    writer.end_row()
+    writer.write_row(csv_row(step))
   }
 
   writer.take_text()

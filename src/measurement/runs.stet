@@ -75,7 +75,7 @@ pub spec fn Run.has_slot(self, slot: Slot) -> Bool {
   if slot is :position(position) { position <= @positions } else { true }
 }
 
-spec fn Run.is_complete(self, step: Name) -> Bool {
+pub spec fn Run.is_complete(self, step: Name) -> Bool {
   was_read(@readings, step, :background) and every position: Position {
     if position <= @positions { was_read(@readings, step, :position(position)) }
   }
