@@ -42,6 +42,18 @@ fn explain_failure(failure: journal.Failure) -> Text {
 }
 
 fn main() -> u8 {
+  claim before commands.run(_, command) {
+    last cli.read<Options>(_, _, _, _, _) returned given and identical(command, given.command)
+  }
+
+  // Nothing is confirmed or shown unless the command worked, and a failure never exits with 0.
+  claim before io.write_stdout(printed) {
+    last commands.run returned text and printed == text.bytes
+  }
+
+  claim if commands.run failed _ or io.write_stdout failed _ { result != 0 }
+  claim after commands.run(_, _) returned _ { io.write_stdout called }
+
   options = cli.read<Options>("spinner") catch e { return cli.report(e) }
   output = commands.run(options.journal.path(), options.command) catch e {
     return match e {

@@ -5,7 +5,7 @@ import cli
 import journal
 import measurement/events { Event }
 import measurement/moments { Component, Vector }
-import measurement/runs { Name, Position, Reading }
+import measurement/runs { Name, Position, Reading, Slot }
 import ./reports
 
 pub type Command =
@@ -44,8 +44,50 @@ pub data Logging {
 
 Logging is cli.Cli
 
+// Whether the technician gave this command in order to log this event for this specimen.
+spec fn asks_to_log(command: Command, name: Name, event: Event) -> Bool {
+  match command {
+    :start(specimen, holder) => name == specimen and event == :started(holder.positions)
+    :log(specimen, step, position, x, y, z, logging) =>
+      name == specimen and holds(event, step, :position(position), Vector { x, y, z }, logging)
+    :background(specimen, step, x, y, z, logging) =>
+      name == specimen and holds(event, step, :background, Vector { x, y, z }, logging)
+    :readings(_) | :steps(_) | :export(_) => false
+  }
+}
+
+spec fn holds(event: Event, step: Name, slot: Slot, moment: Vector, logging: Logging) -> Bool {
+  event is :measured(reading) | :remeasured(reading)
+    and reading.step == step
+    and reading.slot == slot
+    and identical(reading.moment, moment)
+    and (event is :remeasured(_)) == logging.replace
+}
+
 // Carries out a command, and returns what to print.
 pub fn run(folder: Path, command: Command) -> Text {
+  // Only what the technician asked for is logged, and it's never confirmed unless it was.
+  claim before journal.record(_, specimen, event) { asks_to_log(command, specimen, event) }
+  claim if succeeds
+      and command is :start(_, _) | :log(_, _, _, _, _, _, _) | :background(_, _, _, _, _, _) {
+    journal.record returned _
+  }
+
+  // A report is made from the whole of that specimen's run.
+  claim if succeeds and command is :readings(specimen) {
+    last journal.load(_, specimen) returned loaded and result == reports.readings(loaded.readings)
+  }
+
+  claim if succeeds and command is :steps(specimen) {
+    last journal.load(_, specimen) returned loaded
+      and result == reports.steps(loaded.completed_steps())
+  }
+
+  claim if succeeds and command is :export(specimen) {
+    last journal.load(_, specimen) returned loaded
+      and result == reports.path_csv(loaded.completed_steps())
+  }
+
   match command {
     :start(specimen, holder) => start(folder, specimen, holder.positions)
     :log(specimen, step, position, x, y, z, logging) => {
@@ -69,6 +111,12 @@ fn start(folder: Path, specimen: Name, positions: Position) -> Text {
 }
 
 fn log(folder: Path, specimen: Name, reading: Reading, logging: Logging) -> Text {
+  claim before reports.progress(logged, step) {
+    step == reading.step
+      and last journal.record returned confirmation
+      and identical(logged, confirmation.run)
+  }
+
   event: Event = if logging.replace { :remeasured(reading) } else { :measured(reading) }
   confirmation = journal.record(folder, specimen, event)
   verb = if confirmation.was_repeat { "already logged" } else { "logged" }
