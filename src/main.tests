@@ -239,12 +239,51 @@ test "after a crash, a step is reported only if its last reading was kept" with 
     readings = spinner("readings A")
     was_kept = readings.contains("position 2")
     if outcome.exit_code == 0 { expect was_kept }
+
+    // A failure leaves that in doubt only if it says so.
+    if outcome.exit_code == 3 and not outcome.stderr.contains("run the same command again") {
+      expect not was_kept
+    }
+
     expect spinner("export A").contains("\nNRM,2,4,6,") == was_kept
     expect spinner("steps A").contains("NRM") == was_kept
 
     // The technician has now seen what was kept, and may go on to demagnetize the specimen.
     power_loss()
     expect spinner("readings A") == readings
+  })
+}
+
+// The command is killed after its write, and before its sync.
+const kill_before_sync = "crash(Disk.sync_yielding, 1)"
+
+test "a reading that any command has shown or confirmed survives a power cut" with scenarios {
+  next = each(Action.finish_step, Action.finish_other, Action.export)
+  fault = each(DiskFault.full, DiskFault.error_after(each(0..8)))
+  with_step_nearly_done(() => {
+    killed = simulate(replay: kill_before_sync, () => run_command(Action.finish_step.arguments))
+    expect killed.exit_code == 137
+    set_disk_fault(fault, optional: true)
+    outcome = run_command(next.arguments)
+    set_disk_fault(:ok)
+    power_loss()
+
+    // The refusal of `finish_other` shows the reading too.
+    if outcome.exit_code != 3 { expect spinner("export A").contains("\nNRM,2,4,6,") }
+    expect spinner("readings A").starts_with(nearly_done_readings)
+  })
+}
+
+// A failed sync leaves bytes that can be read but won't last, until a writer copies the log.
+test "after a failed sync and a kill, running the command again makes it safe" with scenarios {
+  syncs_left = each(0..4)
+  with_step_nearly_done(() => {
+    set_disk_fault(:error_after(syncs_left), optional: true)
+    simulate(only: [:crash], () => { _ = run_command(Action.finish_step.arguments) })
+    set_disk_fault(:ok)
+    expect run_command(Action.finish_step.arguments).exit_code == 0
+    power_loss()
+    expect spinner("readings A") == "{nearly_done_readings}NRM   position 2  4  6  8\n"
   })
 }
 
@@ -295,9 +334,9 @@ fn written_part(file: Str) -> List<u8> {
 
 // Leaves the journal as a power cut would, halfway through writing a record for another specimen.
 fn tear_write() {
-  file = file_with_log()
   note = read_file_bytes("lab/readings.end") else panic("the scene has a journal")
   _ = spinner("start torn-specimen --positions 1")
+  file = file_with_log()  // That write may have moved it.
   contents = written_part(file)
   cut = contents.find_bytes("torn-specimen") else panic("the record was written")
   write_file(file, contents[..cut])
@@ -483,7 +522,14 @@ type Step = nrm | af10
 // 0 is the empty holder, and neither holder has a third position.
 type Place = Int where 0 <= it <= 3
 
-data Attempt { specimen: Specimen, step: Step, place: Place, value: i8, replace: Bool }
+data Attempt {
+  specimen: Specimen,
+  step: Step,
+  place: Place,
+  value: i8,
+  replace: Bool,
+  follows_torn_write: Bool,
+}
 
 fn Attempt.components(self) -> List<Int> { [Int(@value), 1 - Int(@value), 3 * Int(@value)] }
 
@@ -523,6 +569,7 @@ test "matches a simple model" (attempts: List<Attempt>) with scenarios {
     _ = spinner("start A1 --positions 1")
     var kept = List<Attempt>()
     for attempt in attempts {
+      if attempt.follows_torn_write { tear_write() }
       earlier = counted_in(kept, attempt.specimen, attempt.step, attempt.place)
       is_repeat = earlier?.value == attempt.value
       is_new = not is_repeat
