@@ -79,3 +79,22 @@ test "a record that makes no sense is damage, and isn't skipped" {
   expect load("lab", "A") fails :unavailable(_)
   expect record("lab", "A", :started(2)) fails :unavailable(_)
 }
+
+// The first release wrote these files. Never make them again, since labs have journals like it.
+const first_release = embed "first_release/"
+
+test "a journal from the first release can be read and added to" {
+  for (name, contents) in first_release { Fs.files["lab/{name}"] = copy contents }
+  old_readings: List<Reading> = [
+    reading(:position(2), 1.0),
+    reading(:background, 3.0),
+    reading(:position(2), 4.0),
+  ]
+  expect load("lab", "A").readings == old_readings
+  expect load("lab", "B").readings == [reading(:background, 2.0)]
+  expect load("lab", "B").positions == 6
+
+  added = reading(:position(1), 5.0)
+  _ = record("lab", "A", :measured(added))
+  expect load("lab", "A").readings == old_readings + [added]
+}

@@ -1,0 +1,2 @@
+
+1208999745 370 7 1 15
