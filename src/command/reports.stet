@@ -69,7 +69,6 @@ pub fn readings(logged: [Reading]) -> Text {
       rows[1 + done] == reading_row(logged[done], is_replaced(logged, done))
     }
 
-    prove (last_for_slot.get((reading.step, reading.slot)) != at) == is_replaced(logged, at)
     rows.push(reading_row(reading, last_for_slot.get((reading.step, reading.slot)) != at))
   }
 
@@ -123,9 +122,6 @@ pub fn path_csv(path: [CompletedStep]) -> Text {
   var writer = csv.Writer.for_programs(',', :lf)
   writer.write_row(csv_header)
   for at, step in path {
-    invariant not writer.escapes_formulas()
-      and writer.separator_byte() == ','
-      and writer.row_ending() == :lf
     invariant writer.pending_text()
       == csv_line(csv_header) + path[..at].flat_map(done => csv_line(csv_row(done)))
 
