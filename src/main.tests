@@ -260,7 +260,8 @@ const kill_before_sync = "crash(Disk.sync_yielding, 1)"
 test "a reading that any command has shown or confirmed survives a power cut" with scenarios {
   next = each(Action.finish_step, Action.finish_other, Action.export)
   fault = each(DiskFault.full, DiskFault.error_after(each(0..8)))
-  with_step_nearly_done(() => {
+  moves = each(0, 1)
+  with_log_moved(moves, _ => {
     killed = simulate(replay: kill_before_sync, () => run_command(Action.finish_step.arguments))
     expect killed.exit_code == 137
     set_disk_fault(fault, optional: true)
