@@ -42,6 +42,7 @@ fn explain_failure(failure: journal.Failure) -> Text {
 }
 
 fn main() -> u8 {
+  claim after cli.read<Options>(_, _, _, _, _) returned _ { commands.run called }
   claim before commands.run(_, command) {
     last cli.read<Options>(_, _, _, _, _) returned given and identical(command, given.command)
   }

@@ -48,15 +48,21 @@ Logging is cli.Cli
 spec fn asks_to_log(command: Command, name: Name, event: Event) -> Bool {
   match command {
     :start(specimen, holder) => name == specimen and event == :started(holder.positions)
-    :log(specimen, step, position, x, y, z, logging) =>
-      name == specimen and holds(event, step, :position(position), Vector { x, y, z }, logging)
+    :log(specimen, step, position, x, y, z, logging) => name == specimen
+      and logs_reading(event, step, :position(position), Vector { x, y, z }, logging)
     :background(specimen, step, x, y, z, logging) =>
-      name == specimen and holds(event, step, :background, Vector { x, y, z }, logging)
+      name == specimen and logs_reading(event, step, :background, Vector { x, y, z }, logging)
     :readings(_) | :steps(_) | :export(_) => false
   }
 }
 
-spec fn holds(event: Event, step: Name, slot: Slot, moment: Vector, logging: Logging) -> Bool {
+spec fn logs_reading(
+  event: Event,
+  step: Name,
+  slot: Slot,
+  moment: Vector,
+  logging: Logging,
+) -> Bool {
   event is :measured(reading) | :remeasured(reading)
     and reading.step == step
     and reading.slot == slot
