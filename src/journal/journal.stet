@@ -157,6 +157,7 @@ pub fn record(folder: Path, specimen: Name, event: Event) -> Confirmation fails 
     last append returned confirmation and identical(result, confirmation)
   }
 
+  claim append.calls.size <= 1
   claim never uses wal.write except [append]
 
   if event is :started(_) { access(() => io.make_folders(folder)) } else { check_exists(folder) }
