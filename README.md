@@ -45,25 +45,58 @@ the account that created them. Each command replays the whole journal, which tak
 second for a million readings.
 
 ## What's proved
-For any raw readings that a specimen has:
+**Steps.** For any raw readings that a specimen has:
 - The completed steps are exactly those with a reading in every position and a background. Each
   appears once, in the order that they were begun.
 - A step's moment is the mean of its own latest reading in each position, minus its own latest
   background, component by component, in 64-bit floating point.
-- Applying a logged reading adds it at the end, and changes no earlier one.
-- A reading that isn't marked as a replacement is never accepted over an earlier one.
 
-A record also decodes to exactly what was encoded.
+**Logging.** Once the command line has been read, and the journal opened:
+- Only the reading that you gave is written, at most once, and under the specimen that you named.
+- It's accepted exactly when the specimen is started, the holder has that position, and either
+  nothing has been read there yet or, with `--replace`, something different has. If it's already the
+  reading that counts, it's confirmed and not written again. Anything else is refused, and not
+  written.
+- It's confirmed only after the log has said that everything written is on disk.
+
+**Replay.** For any records that the log hands over:
+- A specimen gets exactly the readings that bear its name, unchanged and in order, and its own
+  number of positions. A record decodes to exactly what was encoded.
+- Whatever a command could have logged is accepted. A record that can't be decoded is rejected, and
+  so is one of this specimen's that no command could have logged at that point.
+- If the log reports a failure as it's read, nothing is listed or exported.
+
+**Reports.** `steps` and `export` have one row for each completed step, and `readings` one for each
+raw reading, in order and with no others. A reading is taken to be replaced exactly when a later
+one fills the same position or background of its step. The check behind a confirmation's "step
+complete" passes exactly when the step is. A command that fails prints no report, and doesn't exit
+with 0.
+
+The proofs stop at the write-ahead log and its files on one side, and at the text of each row on the
+other. They assume the claims of Stet's libraries.
 
 ## What's only tested
-- Confirmed readings survive kills, power cuts and disk failures, and are replayed in order to the
-  right specimen. Commands that run at the same time take turns.
-- A damaged or shortened journal is refused. But a lost end is only noticed by the length in
-  readings.end. If that file is gone, or a crash has cleared it and nothing has been logged since, a
-  lost end or a damaged last record looks like an interrupted write.
-- Reading the command line, printing the tables and the CSV, and the magnitude and angles.
+- The log keeps confirmed readings through kills, power cuts and disk failures, even while it's
+  being copied to its other file after a crash. It hands every record to replay in order, and
+  reports one that replay rejects as damage. Journals from the first release can still be read.
+- Commands that run at the same time take turns.
+- A damaged, shortened or emptied journal is refused and left as it is, in whichever file its log
+  is.
+- Reading the command line, the words and numbers in each row and message, the layout of the tables,
+  and the magnitude and angles.
 
-Names, positions and the range of each number are checked as they come in.
+Names, positions and the range of each number are checked at run time, as they come in from the
+command line or the journal.
+
+## What can go unnoticed
+- A lost end is only noticed by readings.end, which notes the log's length. If that file is gone or
+  damaged too, a lost end or a damaged last record looks like an interrupted write. A command that
+  crashes or meets a failing disk can leave the note behind, and then the same goes for its reading
+  until the next one is logged. Emptied log files pass for a new journal only if readings.end is
+  gone.
+- Each record has its own checksum, so whole records that have been swapped by hand may pass.
+- If a sync fails and the command is then killed before it can report that, `readings` may show its
+  unconfirmed reading though a power cut would lose it. Running the command again makes it safe.
 
 ## The code
 src/measurement has the rules, src/journal the storage engine, and src/command the commands and
