@@ -484,6 +484,57 @@ test "a journal that has lost all its records doesn't pass for a new one" with s
   })
 }
 
+// Exchanges two of a log's readings, counted from 0. Each is a line, and has its step's name in it.
+fn swap_readings(file: Str, first: Int, second: Int) {
+  var lines = written_part(file).split('\n').map(line => copy line), places = List<Int>()
+  for at, line in lines {
+    if line.contains("NRM") { places.push(at) }
+  }
+
+  if max(first, second) >= places.size { return }
+  lines.swap(places[first], places[second])
+  write_file(file, lines.join("\n"))
+}
+
+test "a log from before it moved isn't taken for the journal" with scenarios {
+  with_specimen(() => {
+    older = log_contents()
+    tear_write()
+    _ = spinner("background A NRM 1 1 1")
+    for at, file in log_paths { write_file(file, older[at]) }
+    outcome = run_command("lab readings A")
+    expect (outcome.exit_code, outcome.stdout) == (3, "")
+  })
+}
+
+test "readings that have changed places in a moved log are damage" with scenarios {
+  with_step_nearly_done(() => {
+    tear_write()
+    _ = spinner("start B --positions 1")
+    swap_readings(file_with_log(), 0, 1)
+    outcome = run_command("lab readings A")
+    expect (outcome.exit_code, outcome.stdout) == (3, "")
+  })
+}
+
+test "a lost end is noticed even if the note of the log's length is gone" with scenarios {
+  with_step_nearly_done(() => {
+    contents = written_part("lab/readings.0")
+    write_file("lab/readings.0", contents[..contents.size - 40])
+    remove_file("lab/readings.end")
+    outcome = run_command("lab readings A")
+    expect (outcome.exit_code, outcome.stdout) == (3, "")
+  })
+}
+
+test "a journal's first record is missed, even after a power cut" with scenarios {
+  with_specimen(() => {
+    power_loss()
+    for file in log_paths { write_file(file, "") }
+    expect run_command("lab start A --positions 4").exit_code == 3
+  })
+}
+
 test "a disk that fails as a journal is created doesn't leave it looking damaged" with scenarios {
   fault = each(DiskFault.full, DiskFault.error_after(each(0..10)))
   scenarios.run(main, autostart: false, () => {
