@@ -535,6 +535,64 @@ test "a journal's first record is missed, even after a power cut" with scenarios
   })
 }
 
+// A journal's history is this many replacements of one reading, and any of them can follow a torn
+// write. `Time` counts those that had been logged.
+const history_size = 4
+type Time = Int where 0 <= it < history_size
+
+type Mishap =
+  | older_file(LogFile, Time)
+  | older_log(Time)
+  | lost_file(LogFile)
+  | lost_end(LogFile, bytes: u8)
+  | swapped(LogFile, Time, Time)
+
+table LogFile | path: Str {
+  first       | "lab/readings.0"
+  second      | "lab/readings.1"
+  length_note | "lab/readings.end"
+}
+
+test "whatever becomes of the log's files, the journal is whole or is refused" (
+  torn_writes: [Bool; history_size],
+  mishaps: List<Mishap>,
+) with scenarios {
+  with_step_nearly_done(() => {
+    var versions = List<List<List<u8>>>()
+    for time, is_torn in torn_writes {
+      versions.push(LogFile.all.map(file => written_part(file.path)))
+      if is_torn { tear_write() }
+      _ = spinner("log A NRM 1 {time} 0 0 --replace")
+    }
+
+    readings = spinner("readings A")
+    power_loss()
+    for mishap in mishaps {
+      match mishap {
+        :older_file(file, time) => write_file(file.path, versions[time][Int(file)])
+        :older_log(time) => for at, file in log_paths { write_file(file, versions[time][at]) }
+        :lost_file(file) => remove_file(file.path)
+        :lost_end(file, bytes) => if read_file_bytes(file.path) is not none {
+          contents = written_part(file.path)
+          write_file(file.path, contents[..max(contents.size - Int(bytes), 0)])
+        }
+        :swapped(file, one, other) => if read_file_bytes(file.path) is not none {
+          swap_readings(file.path, one, other)
+        }
+      }
+    }
+
+    shown = run_command("lab readings A")
+    expect (shown.exit_code, shown.stdout) == (0, readings)
+      or (shown.exit_code, shown.stdout) == (3, "")
+
+    // A write mustn't build on part of a journal either.
+    if run_command("lab start A --positions 2").exit_code != 3 {
+      expect spinner("readings A") == readings
+    }
+  })
+}
+
 test "a disk that fails as a journal is created doesn't leave it looking damaged" with scenarios {
   fault = each(DiskFault.full, DiskFault.error_after(each(0..10)))
   scenarios.run(main, autostart: false, () => {
