@@ -25,5 +25,6 @@
 - Angles are in degrees, in the specimen's axes. Declination runs from +x toward +y, from 0 to under 360, and inclination is positive toward +z. An angle that's undefined is an empty cell.
 - A command waits for any other that's writing to the same journal.
 - If the disk doesn't confirm a write, the command exits with 3 and says to run it again. The reading may or may not have been kept.
-- A journal whose log files are both missing or emptied is damaged, and not new, while readings.end is there. Every command refuses it, `start` included, and changes nothing.
+- A journal whose log files are both missing or emptied is damaged, and not new, while readings.end or readings.seal is there. Every command refuses it, `start` included, and changes nothing.
 - A record that no command could have logged at that point, such as a doubled one, is damage. Only its own specimen's commands notice it, unless it can't be decoded at all.
+- A log that doesn't begin with the records that readings.seal vouches for is damaged. Removing that file accepts what's left. A seal that's missing or damaged is no error, and is written again.

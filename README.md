@@ -40,9 +40,9 @@ to `log` or `background`. The old one stays in the journal, but no longer counts
 The exit code is 1 if a command is refused, 2 for a mistake in the command line, 3 if the journal is
 missing, damaged or can't be written, and 4 if the command worked but its output was lost.
 
-To back up a journal, copy its whole folder while no command is running. Its files are private to
-the account that created them. Each command replays the whole journal, which takes about half a
-second for a million readings.
+To back up a journal, copy its whole folder while no command is running, and restore it into an
+empty one. Its readings are private to the account that created it. Each command replays the whole
+journal, which takes about half a second for a million readings.
 
 ## What's proved
 **Steps.** For any raw readings that a specimen has:
@@ -89,12 +89,10 @@ Names, positions and the range of each number are checked at run time, as they c
 command line or the journal.
 
 ## What can go unnoticed
-- A lost end is only noticed by readings.end, which notes the log's length. If that file is gone or
-  damaged too, a lost end or a damaged last record looks like an interrupted write. A command that
-  crashes or meets a failing disk can leave the note behind, and then the same goes for its reading
-  until the next one is logged. Emptied log files pass for a new journal only if readings.end is
-  gone.
-- Each record has its own checksum, so whole records that have been swapped by hand may pass.
+- readings.seal counts the confirmed records, and has a checksum of them all. If it's gone, damaged
+  or out of date too, then an older copy of the log or swapped records may pass, and so may a lost
+  end unless readings.end notices it. A journal from the first release has no seal until it's
+  written to.
 - If a sync fails and the command is then killed before it can report that, `readings` may show its
   unconfirmed reading though a power cut would lose it. Running the command again makes it safe.
 

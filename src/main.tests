@@ -336,12 +336,14 @@ fn written_part(file: Str) -> List<u8> {
 // Leaves the journal as a power cut would, halfway through writing a record for another specimen.
 fn tear_write() {
   note = read_file_bytes("lab/readings.end") else panic("the scene has a journal")
+  seal = read_file_bytes("lab/readings.seal") else panic("the scene has a journal")
   _ = spinner("start torn-specimen --positions 1")
   file = file_with_log()  // That write may have moved it.
   contents = written_part(file)
   cut = contents.find_bytes("torn-specimen") else panic("the record was written")
   write_file(file, contents[..cut])
   write_file("lab/readings.end", note)
+  write_file("lab/readings.seal", seal)
 
   // Otherwise a later power cut could undo those edits.
   main_host().run_function(() => io.sync_tree("lab") catch e { panic("{e}") })
@@ -425,7 +427,7 @@ fn reduce_file(path: Str, remains: Remains) {
 
 test "a lost or emptied file never passes for a shorter journal" with scenarios {
   moves = each(0..=2)
-  file = each("readings.0", "readings.1", "readings.end")
+  file = each("readings.0", "readings.1", "readings.end", "readings.seal")
   remains = each(Remains.all)
   with_log_moved(moves, _ => {
     reduce_file("lab/{file}", remains)
@@ -524,6 +526,11 @@ test "a lost end is noticed even if the note of the log's length is gone" with s
     remove_file("lab/readings.end")
     outcome = run_command("lab readings A")
     expect (outcome.exit_code, outcome.stdout) == (3, "")
+
+    expect outcome.stderr.contains("remove readings.seal to go on")
+    remove_file("lab/readings.seal")
+    _ = spinner("log A NRM 1 2 4 6")
+    expect spinner("readings A") == nearly_done_readings
   })
 }
 

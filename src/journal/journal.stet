@@ -1,9 +1,10 @@
 // The storage engine. A journal is a folder with one write-ahead log, which holds every specimen's
-// events in the order that they were confirmed. No other state is saved: each call rebuilds a
+// events in the order that they were confirmed, and a seal to check it by. Each call rebuilds a
 // specimen's run by replaying the log.
 //
-// No record is ever changed or dropped, but they don't stay in one file. The first write after an
-// interrupted one copies the whole log to its other file, and then erases the old one.
+// No record is ever changed or dropped, but they don't stay in one file. After an interrupted
+// write, and now and then without one, opening the log copies it to its other file and erases the
+// old one.
 pub module
 
 import bytes { Bytes }
@@ -13,14 +14,18 @@ import tasks
 import measurement/events { Event }
 import measurement/runs { Name, Reading, Refusal, Run }
 import server/wal
+import ./seals { Audit }
 
 const log_name = "readings"
 
 // The files that the log takes turns to use.
 const log_files: List<Text> = ["{log_name}.0", "{log_name}.1"]
 
-// The file in which the log notes its length. It's only created once the log has a record.
+// The file in which the log notes its length.
 const length_note = "{log_name}.end"
+
+// These files are only created once the log has a record.
+const signs_of_records: List<Text> = [length_note, seals.file_name]
 
 // A log with even one record is longer than this, and a file that the log would take for a new one
 // is shorter.
@@ -51,19 +56,23 @@ fn access<T>(work: fn() -> T fails io.Error | error.Error) -> T fails Failure {
   }
 }
 
-// Opening a log would create it, which a mistyped folder shouldn't do.
-fn check_exists(folder: Path) {
-  for file in log_files + [length_note] {
-    if access(() => io.exists("{folder}/{file}")) { return }
+fn has_any(folder: Path, files: [Text]) -> Bool {
+  for file in files {
+    if access(() => io.exists("{folder}/{file}")) { return true }
   }
 
-  fail Failure.no_journal
+  false
+}
+
+// Opening a log would create it, which a mistyped folder shouldn't do.
+fn check_exists(folder: Path) {
+  if not has_any(folder, log_files + signs_of_records) { fail Failure.no_journal }
 }
 
 // If both of its files are missing or all but empty, the log takes that for a creation that was
 // interrupted. It then begins afresh, and removes the note that shows that there were records.
 fn check_not_emptied(folder: Path) {
-  if not access(() => io.exists("{folder}/{length_note}")) { return }
+  if not has_any(folder, signs_of_records) { return }
   for file in log_files {
     if access(() => io.stat("{folder}/{file}")) is some(stat) and stat.size >= min_log_bytes {
       return
@@ -75,9 +84,20 @@ fn check_not_emptied(folder: Path) {
   )
 }
 
+fn check_intact(audit: Audit) {
+  claim succeeds == audit.is_intact()
+
+  if audit.is_intact() { return }
+  fail Failure.unavailable(
+    "the journal is damaged: it doesn't have the records that were confirmed. Restore a backup, or "
+      + "remove {seals.file_name} to go on with what's left"
+  )
+}
+
 // One specimen's run, as far as the journal has been replayed.
 type Replay {
   specimen: Name,
+  audit: Audit,
   run: Run? = none,
   entries: ProofOnly<List<Entry>> = proof_only([]),  // every specimen's, in the journal's order
 }
@@ -116,6 +136,7 @@ fn Replay.add(edit self, saved: [u8]) -> Bool {
     events.apply(edit @run, entry.event) catch _ { return false }
   }
 
+  @audit.add(saved)
   @entries = proof_only(@entries + [entry])
   true
 }
@@ -138,8 +159,9 @@ pub fn load(folder: Path, specimen: Name) -> Run fails Failure | Refusal {
   // the technician will rely on it.
   for file in log_files { access(() => io.sync("{folder}/{file}")) }
 
-  var replay = Replay { specimen }
+  var replay = Replay { specimen, audit: Audit(access(() => seals.read(folder))) }
   access(() => wal.read(folder, log_name, saved => replay.add(saved)))
+  check_intact(replay.audit)
   replay.into_run() else fail Refusal.not_started
 }
 
@@ -163,11 +185,13 @@ pub fn record(folder: Path, specimen: Name, event: Event) -> Confirmation fails 
   if event is :started(_) { access(() => io.make_folders(folder)) } else { check_exists(folder) }
   _turn = access(() => io.lock("{folder}/"))
   check_not_emptied(folder)
-  var replay = Replay { specimen }
+  var replay = Replay { specimen, audit: Audit(access(() => seals.read(folder))) }
   var log = access(() => {
     wal.open_existing(folder, log_name, saved => replay.add(saved))
   })
 
+  check_intact(replay.audit)
+  var tally = replay.audit.seen
   var run = replay.into_run()
 
   // A `BlockingLog` would be simpler, but only `run_writer` notes the log's length as it closes.
@@ -183,6 +207,12 @@ pub fn record(folder: Path, specimen: Name, event: Event) -> Confirmation fails 
   // The log doesn't sync that note, so a power cut would lose it. The event is on disk even if this
   // fails, and the next write notes the length again.
   io.sync("{folder}/{length_note}") catch _ {}
+
+  if not confirmation.was_repeat {
+    tally = tally.followed_by(bytes.encode(Entry { specimen, event }))
+  }
+
+  seals.write(folder, tally) catch _ { fail Failure.unconfirmed }
   confirmation
 }
 
