@@ -288,6 +288,31 @@ test "after a failed sync and a kill, running the command again makes it safe" w
   })
 }
 
+test "a step that's exported after a failed sync and a kill survives a power cut" with scenarios {
+  with_step_nearly_done(() => {
+    killed = simulate(replay: kill_before_sync, () => run_command(Action.finish_step.arguments))
+    expect killed.exit_code == 137
+    set_disk_fault(:error)
+    expect run_command("lab export A").exit_code == 3
+    set_disk_fault(:ok)
+    path = spinner("export A")
+    power_loss()
+    expect spinner("export A") == path
+  })
+}
+
+test "a step that's exported after a kill is missed if the log then loses its end" with scenarios {
+  with_step_nearly_done(() => {
+    _ = simulate(replay: kill_before_sync, () => run_command(Action.finish_step.arguments))
+    expect spinner("export A").contains("\nNRM,2,4,6,")
+    file = file_with_log()
+    contents = written_part(file)
+    write_file(file, contents[..contents.size - 40])
+    outcome = run_command("lab export A")
+    expect (outcome.exit_code, outcome.stdout) == (3, "")
+  })
+}
+
 test "two commands at once act as if one ran after the other" with scenarios {
   first = each(Action.all)
   second = each(Action.all)
