@@ -313,6 +313,26 @@ test "a step that's exported after a kill is missed if the log then loses its en
   })
 }
 
+test "what a listing or a refusal shows after any kill survives a power cut" with scenarios {
+  syncs_left = each(0..6)
+  look = each("lab readings A", Action.finish_other.arguments)
+  fault = each(DiskFault.ok, DiskFault.full)
+  with_step_nearly_done(() => {
+    set_disk_fault(:error_after(syncs_left), optional: true)
+    simulate(only: [:crash], () => { _ = run_command(Action.finish_step.arguments) })
+    set_disk_fault(fault, optional: true)
+    outcome = run_command(look)
+    set_disk_fault(:ok)
+    if fault is :ok { expect outcome.exit_code != 3 }
+
+    power_loss()
+    was_shown =
+      outcome.stdout.contains("position 2  4  6  8") or outcome.stderr.contains("as 4 6 8")
+    if was_shown { expect spinner("export A").contains("\nNRM,2,4,6,") }
+    expect spinner("readings A").starts_with(nearly_done_readings)
+  })
+}
+
 test "two commands at once act as if one ran after the other" with scenarios {
   first = each(Action.all)
   second = each(Action.all)

@@ -141,10 +141,16 @@ fn Replay.add(edit self, saved: [u8]) -> Bool {
   true
 }
 
+// Whether the log has just the records that a seal vouches for, so that none can quietly be lost.
+spec fn is_safe(audit: Audit) -> Bool {
+  audit.is_intact() and (audit.seen == audit.sealed or seals.write(tally: audit.seen) returned _)
+}
+
 fn Replay.into_run(take self) -> Run? { @run }
 
 // Replays the journal, and returns the specimen's run.
 pub fn load(folder: Path, specimen: Name) -> Run fails Failure | Refusal {
+  claim before Replay.into_run(replayed) { is_safe(replayed.audit) }
   claim if succeeds {
     wal.read returned _
       and last Replay.into_run(replayed) returned _
@@ -167,6 +173,8 @@ pub fn load(folder: Path, specimen: Name) -> Run fails Failure | Refusal {
 
 // Logs an event, and returns once it's on disk. Starting a run creates the journal if need be.
 pub fn record(folder: Path, specimen: Name, event: Event) -> Confirmation fails Failure | Refusal {
+  claim before Replay.into_run(replayed) { is_safe(replayed.audit) }
+
   // The event is judged by the specimen's own replayed run, and is saved under its name.
   claim before append(run, entry) {
     identical(entry, Entry { specimen, event })
