@@ -23,8 +23,9 @@
 - `readings` includes the raw readings of incomplete steps, and marks those that were replaced.
 - Each component has to be from -1e30 to 1e30, so that no mean can overflow.
 - Angles are in degrees, in the specimen's axes. Declination runs from +x toward +y, from 0 to under 360, and inclination is positive toward +z. An angle that's undefined is an empty cell.
-- A command waits for any other that's writing to the same journal.
+- A command waits for any other that's using the same journal.
 - If the disk doesn't confirm a write, the command exits with 3 and says to run it again. The reading may or may not have been kept.
 - A journal whose log files are both missing or emptied is damaged, and not new, while readings.end or readings.seal is there. Every command refuses it, `start` included, and changes nothing.
 - A record that no command could have logged at that point, such as a doubled one, is damage. Only its own specimen's commands notice it, unless it can't be decoded at all.
 - A log that doesn't begin with the records that readings.seal vouches for is damaged. Removing that file accepts what's left. A seal that's missing or damaged is no error, and is written again.
+- A listing or an export only writes to the journal if it has records that aren't sealed, or lacks one of its log files. If it then can't write, it exits with 3 and shows nothing. A read-only journal with no seal is read as it is.

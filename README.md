@@ -34,8 +34,12 @@ The first argument is the journal's folder, which `start` creates. One journal h
 | `export SPECIMEN` | Prints the demagnetization path as unrounded CSV |
 
 A reading is on disk by the time that it's confirmed. **After a crash,** run the last command again:
-it's never logged twice. `readings` shows how far you got. **To correct a reading,** add `--replace`
-to `log` or `background`. The old one stays in the journal, but no longer counts.
+it's never logged twice. `readings` shows how far you got, and whatever it shows is on disk too. To
+make sure of that, the first command after an interrupted one has to write to the journal, and may
+need room for a copy of it.
+
+**To correct a reading,** add `--replace` to `log` or `background`. The old one stays in the
+journal, but no longer counts.
 
 The exit code is 1 if a command is refused, 2 for a mistake in the command line, 3 if the journal is
 missing, damaged or can't be written, and 4 if the command worked but its output was lost.
@@ -92,9 +96,7 @@ command line or the journal.
 - readings.seal counts the confirmed records, and has a checksum of them all. If it's gone, damaged
   or out of date too, then an older copy of the log or swapped records may pass, and so may a lost
   end unless readings.end notices it. A journal from the first release has no seal until it's
-  written to.
-- If a sync fails and the command is then killed before it can report that, `readings` may show its
-  unconfirmed reading though a power cut would lose it. Running the command again makes it safe.
+  next used, and gets none while it's read-only.
 
 ## The code
 src/measurement has the rules, src/journal the storage engine, and src/command the commands and

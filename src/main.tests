@@ -341,6 +341,14 @@ test "two commands at once act as if one ran after the other" with scenarios {
   })
 }
 
+test "two commands that both find an interrupted one take turns" with scenarios {
+  other = each(Action.export, Action.begin_step)
+  with_step_nearly_done(() => {
+    _ = simulate(replay: kill_before_sync, () => run_command(Action.finish_step.arguments))
+    check_concurrent(Action.export.arguments, other.arguments, reads: state_commands)
+  })
+}
+
 const log_paths: List<Text> = ["lab/readings.0", "lab/readings.1"]
 
 // A missing file counts as empty, since opening the log creates it.

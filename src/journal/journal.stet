@@ -10,11 +10,12 @@ pub module
 import bytes { Bytes }
 import error
 import io
+import system
 import tasks
 import measurement/events { Event }
 import measurement/runs { Name, Reading, Refusal, Run }
 import server/wal
-import ./seals { Audit }
+import ./seals { Audit, Tally }
 
 const log_name = "readings"
 
@@ -141,34 +142,104 @@ fn Replay.add(edit self, saved: [u8]) -> Bool {
   true
 }
 
-// Whether the log has just the records that a seal vouches for, so that none can quietly be lost.
-spec fn is_safe(audit: Audit) -> Bool {
-  audit.is_intact() and (audit.seen == audit.sealed or seals.write(tally: audit.seen) returned _)
+fn Replay.into_run(take self) -> Run? {
+  claim identical(result, @run)
+
+  @run
 }
 
-fn Replay.into_run(take self) -> Run? { @run }
+// Whether the log has just the records that a seal vouches for, so that none can quietly be lost.
+// Only an archive goes without a seal.
+spec fn is_safe(audit: Audit) -> Bool {
+  audit.is_intact()
+    and (audit.seen == audit.sealed
+      or seals.write(tally: audit.seen) returned _
+      or is_archive returned true)
+}
+
+// Whether this failure to open a log means that it's a read-only journal from before there were
+// seals, which can only be read as it is.
+fn is_archive(sealed: Tally, failure: error.Error) -> Bool {
+  sealed.records == 0 and system.fs_error_of(failure) is some(:denied | :read_only)
+}
+
+// Call this once the log has been closed, with all of these records on disk.
+fn seal(folder: Path, tally: Tally) {
+  // The log doesn't sync its own note, which is the next best thing if the seal is ever lost.
+  io.sync("{folder}/{length_note}") catch _ {}
+  seals.write(folder, tally)
+}
+
+// Replays the journal, for a caller that has locked it. It's only changed if the last command that
+// wrote to it didn't finish.
+fn replay_safely(folder: Path, specimen: Name) -> Replay fails Failure {
+  claim if succeeds { result.specimen == specimen and is_safe(result.audit) }
+  claim before seals.write(_, _) { is_synced() }
+
+  check_not_emptied(folder)
+  sealed = access(() => seals.read(folder))
+  var found = Replay { specimen, audit: Audit(sealed) }
+
+  // Opening the log replaces a missing file, if that's the one that isn't in use.
+  has_both_files = access(() => {
+    wal.read(
+      folder,
+      log_name,
+      saved => found.add(saved),
+    ) catch error.Error { cause: :missing, .. } {
+      return false
+    }
+
+    true
+  })
+
+  if has_both_files {
+    check_intact(found.audit)
+    if found.audit.seen == sealed { return found }
+  }
+
+  // An interrupted command has left a record that may not be on disk, and the technician will rely
+  // on it once it's been shown. Another sync wouldn't do: if one has failed, later ones succeed
+  // without saving what it lost. Opening the log copies it if need be.
+  var recovered = Replay { specimen, audit: Audit(sealed) }
+  var log = wal.open_existing(folder, log_name, saved => recovered.add(saved)) catch e {
+    if has_both_files and is_archive(sealed, e) { return found }
+    fail Failure.unavailable(e.operator_message())
+  }
+
+  check_intact(recovered.audit)
+  log.disable_checkpoints()
+  with wal.Wal = edit log {
+    tasks.cancel_when(() => wait_for_disk(), () => wal.run_writer(_ => false, _ => true))
+  }
+
+  if recovered.audit.seen != sealed { access(() => seal(folder, recovered.audit.seen)) }
+  recovered
+}
+
+// Whether the log has said that everything written to it is on disk.
+spec fn is_synced() -> Bool {
+  last wal.last_seq returned newest and wal.wait_synced(newest) returned true
+}
+
+fn wait_for_disk() {
+  claim succeeds == is_synced()
+
+  if not wal.wait_synced(wal.last_seq()) { fail Failure.unconfirmed }
+}
 
 // Replays the journal, and returns the specimen's run.
 pub fn load(folder: Path, specimen: Name) -> Run fails Failure | Refusal {
   claim before Replay.into_run(replayed) { is_safe(replayed.audit) }
   claim if succeeds {
-    wal.read returned _
+    (wal.read returned _ or wal.open_existing returned _)
       and last Replay.into_run(replayed) returned _
       and identical(result.readings, own_readings(replayed.entries, specimen))
   }
 
   check_exists(folder)
-  _turn = access(() => io.lock("{folder}/", shared: true))
-  check_not_emptied(folder)
-
-  // A command that was killed may have left a reading that isn't on disk yet. Once it's been shown,
-  // the technician will rely on it.
-  for file in log_files { access(() => io.sync("{folder}/{file}")) }
-
-  var replay = Replay { specimen, audit: Audit(access(() => seals.read(folder))) }
-  access(() => wal.read(folder, log_name, saved => replay.add(saved)))
-  check_intact(replay.audit)
-  replay.into_run() else fail Refusal.not_started
+  _turn = access(() => io.lock("{folder}/"))
+  replay_safely(folder, specimen).into_run() else fail Refusal.not_started
 }
 
 // Logs an event, and returns once it's on disk. Starting a run creates the journal if need be.
@@ -192,35 +263,20 @@ pub fn record(folder: Path, specimen: Name, event: Event) -> Confirmation fails 
 
   if event is :started(_) { access(() => io.make_folders(folder)) } else { check_exists(folder) }
   _turn = access(() => io.lock("{folder}/"))
-  check_not_emptied(folder)
-  var replay = Replay { specimen, audit: Audit(access(() => seals.read(folder))) }
-  var log = access(() => {
-    wal.open_existing(folder, log_name, saved => replay.add(saved))
-  })
-
-  check_intact(replay.audit)
-  var tally = replay.audit.seen
+  replay = replay_safely(folder, specimen)
+  earlier = replay.audit.seen
   var run = replay.into_run()
+  entry = Entry { specimen, event }
 
   // A `BlockingLog` would be simpler, but only `run_writer` notes the log's length as it closes.
-  // Without that, a journal that has lost its end would pass for one that a crash interrupted.
+  var log = access(() => wal.open_existing(folder, log_name, _ => true))
   log.disable_checkpoints()
   confirmation = with wal.Wal = edit log {
-    tasks.cancel_when(
-      () => append(run.take(), Entry { specimen, event }),
-      () => wal.run_writer(_ => false, _ => true),
-    )
+    tasks.cancel_when(() => append(run.take(), entry), () => wal.run_writer(_ => false, _ => true))
   }
 
-  // The log doesn't sync that note, so a power cut would lose it. The event is on disk even if this
-  // fails, and the next write notes the length again.
-  io.sync("{folder}/{length_note}") catch _ {}
-
-  if not confirmation.was_repeat {
-    tally = tally.followed_by(bytes.encode(Entry { specimen, event }))
-  }
-
-  seals.write(folder, tally) catch _ { fail Failure.unconfirmed }
+  tally = if confirmation.was_repeat { earlier } else { earlier.followed_by(bytes.encode(entry)) }
+  seal(folder, tally) catch _ { fail Failure.unconfirmed }
   confirmation
 }
 
@@ -242,9 +298,7 @@ fn append(take run: Run?, entry: Entry) -> Confirmation fails Failure | Refusal 
 
   // It's only confirmed once everything that has been written is on disk.
   claim before wal.write(_) { not wal.last_seq called }
-  claim if succeeds {
-    last wal.last_seq returned newest and wal.wait_synced(newest) returned true
-  }
+  claim if succeeds { is_synced() }
 
   claim if succeeds {
     events.is_in_effect(result.run, entry.event)
@@ -261,7 +315,6 @@ fn append(take run: Run?, entry: Entry) -> Confirmation fails Failure | Refusal 
     _ = wal.write(bytes.encode(entry)) catch e { fail Failure.unavailable("{e}") }
   }
 
-  // A repeat waits too, since the command that first wrote it may have died before its sync.
-  if not wal.wait_synced(wal.last_seq()) { fail Failure.unconfirmed }
+  wait_for_disk()
   Confirmation { run: run else panic("any accepted event leaves a run"), was_repeat: not is_new }
 }

@@ -1,3 +1,4 @@
+import file_details
 import system { FakeDisk }
 import measurement/moments { Vector }
 import measurement/runs { Reading, Slot }
@@ -97,4 +98,46 @@ test "a journal from the first release can be read and added to" {
   added = reading(:position(1), 5.0)
   _ = record("lab", "A", :measured(added))
   expect load("lab", "A").readings == old_readings + [added]
+}
+
+fn make_read_only() {
+  for name in io.list_names("lab") { file_details.chmod("lab/{name}", 0o400) }
+  file_details.chmod("lab", 0o500)
+}
+
+test "a read-only journal can be read, with or without a seal" {
+  for (name, contents) in first_release { Fs.files["lab/{name}"] = copy contents }
+  if each(false, true) { _ = record("lab", "B", :started(6)) }
+  make_read_only()
+  expect load("lab", "B").readings == [reading(:background, 2.0)]
+  expect record("lab", "C", :started(2)) fails :unavailable(_)
+}
+
+test "a record that isn't sealed yet is only shown once it can be" {
+  first = reading(:position(1), 1.0)
+  _ = record("lab", "A", :started(2))
+  var log = wal.open_blocking("lab", log_name, _ => true)
+  log.append(saved_for_a(:measured(first)))
+  ended(log)
+
+  if each(false, true) {
+    make_read_only()
+    expect load("lab", "A") fails :unavailable(_)
+  } else {
+    expect load("lab", "A").readings == [first]
+    expect seals.read("lab").records == 2
+  }
+}
+
+test "reading a sealed journal writes nothing" {
+  _ = record("lab", "A", :started(2))
+  changes = Fs.changes_tried
+  _ = load("lab", "A")
+  expect Fs.changes_tried == changes
+}
+
+test "a journal only needs the file that its log is in" {
+  _ = record("lab", "A", :started(2))
+  io.remove("lab/readings.1")
+  expect load("lab", "A").positions == 2
 }
