@@ -79,6 +79,11 @@ pub fn run(folder: Path, command: Command) -> Text {
     journal.record returned _
   }
 
+  // Only the journal turns a command down, and only main prints.
+  claim if fails { journal.record failed _ or journal.load failed _ }
+  claim never uses Console
+  claim never uses Stdout
+
   // A report is made from the whole of that specimen's run.
   claim if succeeds and command is :readings(specimen) {
     last journal.load(_, specimen) returned loaded and result == reports.readings(loaded.readings)

@@ -104,6 +104,7 @@ type Replay {
 }
   // The run has exactly the specimen's own readings, in order, and its own number of positions.
   claim identical(events.readings_of(@run), own_readings(@entries, @specimen))
+  claim @audit.seen.records == @entries.size
   claim (@run is not none) == @entries.any(entry => entry.specimen == @specimen)
   claim every entry in @entries {
     if entry.specimen == @specimen and entry.event is :started(positions) {
@@ -174,6 +175,10 @@ fn seal(folder: Path, tally: Tally) {
 // wrote to it didn't finish.
 fn replay_safely(folder: Path, specimen: Name) -> Replay fails Failure {
   claim if succeeds { result.specimen == specimen and is_safe(result.audit) }
+  claim if succeeds {
+    every wal.read failed failure { failure.cause is :missing }
+  }
+
   claim before seals.write(_, _) { is_synced() }
 
   check_not_emptied(folder)
@@ -234,7 +239,14 @@ pub fn load(folder: Path, specimen: Name) -> Run fails Failure | Refusal {
   claim if succeeds {
     (wal.read returned _ or wal.open_existing returned _)
       and last Replay.into_run(replayed) returned _
+      and replayed.specimen == specimen
+      and identical(some(result), replayed.run)
       and identical(result.readings, own_readings(replayed.entries, specimen))
+  }
+
+  claim if fails Refusal(_) {
+    last Replay.into_run(replayed) returned _
+      and not replayed.entries.any(entry => entry.specimen == specimen)
   }
 
   check_exists(folder)
@@ -256,6 +268,16 @@ pub fn record(folder: Path, specimen: Name, event: Event) -> Confirmation fails 
 
   claim if succeeds {
     last append returned confirmation and identical(result, confirmation)
+  }
+
+  claim if fails Refusal(_) { append failed _ }
+
+  // It's sealed once it's on disk, and only confirmed after that.
+  claim before seals.write(_, _) { is_synced() }
+  claim if succeeds {
+    last Replay.into_run(replayed) returned _
+      and last seals.write(_, sealed) returned _
+      and sealed.records == replayed.audit.seen.records + if result.was_repeat { 0 } else { 1 }
   }
 
   claim append.calls.size <= 1
@@ -308,6 +330,8 @@ fn append(take run: Run?, entry: Entry) -> Confirmation fails Failure | Refusal 
           + if result.was_repeat { [] } else { events.readings_in(entry.event) },
       )
   }
+
+  claim if succeeds and run is some(before) { result.run.positions == before.positions }
 
   is_new = events.is_new(run, entry.event)
   if is_new {
