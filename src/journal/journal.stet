@@ -171,8 +171,21 @@ fn seal(folder: Path, tally: Tally) {
   seals.write(folder, tally)
 }
 
-// Replays the journal, for a caller that has locked it. It's only changed if the last command that
-// wrote to it didn't finish.
+// Replays the log without changing it. Returns false if either of its files is missing, which
+// opening it mends unless the records were in that one.
+fn read_log(folder: Path, edit replay: Replay) -> Bool {
+  claim replay.specimen == old replay.specimen
+
+  wal.read(folder, log_name, saved => replay.add(saved)) catch e {
+    if e.cause is :missing { return false }
+    fail e
+  }
+
+  true
+}
+
+// Replays the journal, for a caller that has locked it. It's only changed if it has records that
+// aren't sealed, or lacks a file.
 fn replay_safely(folder: Path, specimen: Name) -> Replay fails Failure {
   claim if succeeds { result.specimen == specimen and is_safe(result.audit) }
   claim if succeeds {
@@ -185,19 +198,7 @@ fn replay_safely(folder: Path, specimen: Name) -> Replay fails Failure {
   sealed = access(() => seals.read(folder))
   var found = Replay { specimen, audit: Audit(sealed) }
 
-  // Opening the log replaces a missing file, if that's the one that isn't in use.
-  has_both_files = access(() => {
-    wal.read(
-      folder,
-      log_name,
-      saved => found.add(saved),
-    ) catch error.Error { cause: :missing, .. } {
-      return false
-    }
-
-    true
-  })
-
+  has_both_files = access(() => read_log(folder, edit found))
   if has_both_files {
     check_intact(found.audit)
     if found.audit.seen == sealed { return found }

@@ -4,8 +4,8 @@ pub module
 
 import ./moments { Raw, Vector }
 
-// The name of a specimen or a step. With no spaces or control characters, a name can't look like
-// another by its padding, or break a line of output.
+// The name of a specimen or a step. With no spaces or control characters, a name can't break a
+// line of output or its columns. Two names can still look alike.
 pub type Name = Text where is_one_word(it), "has to be one word, with no control characters"
 
 // A holder position, counted from 1, or the number of positions that a holder has.
