@@ -48,6 +48,9 @@ To back up a journal, copy its whole folder while no command is running, and res
 empty one. Its readings are private to the account that created it. Each command replays the whole
 journal, which takes about half a second for a million readings.
 
+The file readings.seal has the number of records that are known to be on disk, and one checksum of
+them all. A journal that doesn't begin with exactly those records is refused as damaged.
+
 ## What's proved
 **Steps.** For any raw readings that a specimen has:
 - The completed steps are exactly those with a reading in every position and a background. Each
@@ -60,15 +63,20 @@ journal, which takes about half a second for a million readings.
 - It's accepted exactly when the specimen is started, the holder has that position, and either
   nothing has been read there yet or, with `--replace`, something different has. If it's already the
   reading that counts, it's confirmed and not written again. Anything else is refused, and not
-  written.
-- It's confirmed only after the log has said that everything written is on disk.
+  written. A failing disk can stop any command, though.
+- It's confirmed only after the log has said that everything written is on disk, and the seal has
+  been written with a count that includes it.
 
 **Replay.** For any records that the log hands over:
 - A specimen gets exactly the readings that bear its name, unchanged and in order, and its own
   number of positions. A record decodes to exactly what was encoded.
 - Whatever a command could have logged is accepted. A record that can't be decoded is rejected, and
   so is one of this specimen's that no command could have logged at that point.
-- If the log reports a failure as it's read, nothing is listed or exported.
+- If the log reports a failure as it's read, nothing is listed or exported. The exception is a
+  missing file, if the log can be opened without it.
+- Nothing is listed, exported or refused for what's in the journal until its records have passed the
+  check against the seal, and any further ones have been synced and sealed. A read-only journal with
+  no seal is read as it is.
 
 **Reports.** `steps` and `export` have one row for each completed step, and `readings` one for each
 raw reading, in order and with no others. A reading is taken to be replaced exactly when a later
@@ -81,11 +89,12 @@ other. They assume the claims of Stet's libraries.
 
 ## What's only tested
 - The log keeps confirmed readings through kills, power cuts and disk failures, even while it's
-  being copied to its other file after a crash. It hands every record to replay in order, and
-  reports one that replay rejects as damage. Journals from the first release can still be read.
+  being copied to its other file. So it does for any reading that has been shown.
+- Every record in the log reaches replay in order, and one that replay rejects is reported as
+  damage. Journals from the first release can still be read.
 - Commands that run at the same time take turns.
 - A damaged, shortened or emptied journal is refused and left as it is, in whichever file its log
-  is.
+  is. The check against the seal also refuses an older copy of the log, or one in another order.
 - Reading the command line, the words and numbers in each row and message, the layout of the tables,
   and the magnitude and angles.
 
@@ -93,10 +102,10 @@ Names, positions and the range of each number are checked at run time, as they c
 command line or the journal.
 
 ## What can go unnoticed
-- readings.seal counts the confirmed records, and has a checksum of them all. If it's gone, damaged
-  or out of date too, then an older copy of the log or swapped records may pass, and so may a lost
-  end unless readings.end notices it. A journal from the first release has no seal until it's
-  next used, and gets none while it's read-only.
+- If readings.seal is gone, damaged or out of date as well as the log, an older copy of the log or
+  swapped records may pass. So may a lost end, unless the log's own readings.end shows it. A journal
+  from the first release has no seal until it's next used, and gets none while it's read-only.
+- An older copy of the whole folder is a valid journal, with nothing to show what came later.
 
 ## The code
 src/measurement has the rules, src/journal the storage engine, and src/command the commands and
