@@ -49,7 +49,8 @@ empty one. Its readings are private to the account that created it. Each command
 journal, which takes about half a second for a million readings.
 
 The file readings.seal has the number of records that are known to be on disk, and one checksum of
-them all. A journal that doesn't begin with exactly those records is refused as damaged.
+them all. A journal that doesn't begin with exactly those records is refused as damaged. If
+that happens, keep its files as they are, and restore a backup.
 
 ## What's proved
 **Steps.** For any raw readings that a specimen has:

@@ -354,6 +354,10 @@ const log_paths: List<Text> = ["lab/readings.0", "lab/readings.1"]
 // A missing file counts as empty, since opening the log creates it.
 fn log_contents() -> List<List<u8>> { log_paths.map(file => read_file_bytes(file) else []) }
 
+fn sync_files() {
+  main_host().run_function(() => io.sync_tree("lab") catch e { panic("{e}") })
+}
+
 // Expects that the journal either still shows what it did, or is reported as unusable and left
 // alone.
 fn expect_intact_or_refused(readings: Str) {
@@ -361,6 +365,8 @@ fn expect_intact_or_refused(readings: Str) {
   expect (shown.exit_code, shown.stdout) == (0, readings)
     or (shown.exit_code, shown.stdout) == (3, "")
 
+  // A simulation may cut the power after the next command, and that mustn't count as its change.
+  sync_files()
   files = log_contents()
   logged = run_command(Action.finish_step.arguments)
   if logged.exit_code == 0 {
@@ -399,7 +405,7 @@ fn tear_write() {
   write_file("lab/readings.seal", seal)
 
   // Otherwise a later power cut could undo those edits.
-  main_host().run_function(() => io.sync_tree("lab") catch e { panic("{e}") })
+  sync_files()
 }
 
 // Like `with_step_nearly_done`, after this many torn writes. Each makes the next write move the log
@@ -559,6 +565,8 @@ test "a log from before it moved isn't taken for the journal" with scenarios {
     for at, file in log_paths { write_file(file, older[at]) }
     outcome = run_command("lab readings A")
     expect (outcome.exit_code, outcome.stdout) == (3, "")
+    expect run_command(Action.finish_step.arguments).exit_code == 3
+    expect log_contents() == older
   })
 }
 
