@@ -259,7 +259,7 @@ const kill_before_sync = "crash(Disk.sync_yielding, 1)"
 
 test "a reading that any command has shown or confirmed survives a power cut" with scenarios {
   next = each(Action.finish_step, Action.finish_other, Action.export)
-  fault = each(DiskFault.full, DiskFault.error_after(each(0..8)))
+  fault = each(DiskFault.full, DiskFault.error_after(each(0..24)))
   moves = each(0, 1)
   with_log_moved(moves, _ => {
     killed = simulate(replay: kill_before_sync, () => run_command(Action.finish_step.arguments))
@@ -314,7 +314,7 @@ test "a step that's exported after a kill is missed if the log then loses its en
 }
 
 test "what a listing or a refusal shows after any kill survives a power cut" with scenarios {
-  syncs_left = each(0..6)
+  syncs_left = each(0..8)
   look = each("lab readings A", Action.finish_other.arguments)
   fault = each(DiskFault.ok, DiskFault.full)
   with_step_nearly_done(() => {
@@ -662,7 +662,7 @@ test "whatever becomes of the log's files, the journal is whole or is refused" (
 }
 
 test "a disk that fails as a journal is created doesn't leave it looking damaged" with scenarios {
-  fault = each(DiskFault.full, DiskFault.error_after(each(0..10)))
+  fault = each(DiskFault.full, DiskFault.error_after(each(0..24)))
   scenarios.run(main, autostart: false, () => {
     set_disk_fault(fault, optional: true)
     _ = run_command("lab start A --positions 1")
