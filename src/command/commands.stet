@@ -86,7 +86,7 @@ pub fn run(folder: Path, command: Command) -> Text {
 
   // A report is made from the whole of that specimen's run.
   claim if succeeds and command is :readings(specimen) {
-    last journal.load(_, specimen) returned loaded and result == reports.readings(loaded.readings)
+    last journal.load(_, specimen) returned loaded and result == reports.readings(loaded)
   }
 
   claim if succeeds and command is :steps(specimen) {
@@ -109,7 +109,7 @@ pub fn run(folder: Path, command: Command) -> Text {
       reading = Reading { step, slot: :background, moment: Vector { x, y, z } }
       log(folder, specimen, reading, logging)
     }
-    :readings(specimen) => reports.readings(journal.load(folder, specimen).readings)
+    :readings(specimen) => reports.readings(journal.load(folder, specimen))
     :steps(specimen) => reports.steps(journal.load(folder, specimen).completed_steps())
     :export(specimen) => reports.path_csv(journal.load(folder, specimen).completed_steps())
   }

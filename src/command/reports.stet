@@ -2,6 +2,7 @@
 import csv
 import printf
 import unicode
+import measurement/filing { Label }
 import measurement/runs { CompletedStep, Name, Reading, Run, Slot }
 
 pub fn slot_name(slot: Slot) -> Text {
@@ -16,7 +17,7 @@ pub fn progress(run: Run, step: Name) -> Text {
   claim (result == "step complete") == run.is_complete(step)
 
   if run.moment_at(step) is not none { return "step complete" }
-  slots = Set.of(run.readings.filter(reading => reading.step == step).map(reading => reading.slot))
+  slots = run.filing.slots_in(:under(step))
   positions_read = slots.count(slot => slot is :position(_))
   background = if slots.has(:background) { "background read" } else { "no background" }
   "step incomplete: {positions_read} of {run.positions} positions, {background}"
@@ -36,40 +37,27 @@ fn reading_row(reading: Reading, is_replaced: Bool) -> List<Text> {
   row
 }
 
-spec fn is_replaced(logged: [Reading], at: Int) -> Bool {
-  any later in at + 1..logged.size {
-    logged[later].step == logged[at].step and logged[later].slot == logged[at].slot
-  }
+spec fn is_replaced(labels: [Label], at: Int) -> Bool {
+  any later in at + 1..labels.size { labels[later] == labels[at] }
 }
 
-pub fn readings(logged: [Reading]) -> Text {
+pub fn readings(run: Run) -> Text {
   claim last unicode.format_table(rows, _) returned text
     and result == text
-    and rows.size == 1 + logged.size
-    and every at in 0..logged.size {
-      rows[1 + at] == reading_row(logged[at], is_replaced(logged, at))
+    and rows.size == 1 + run.readings.size
+    and every at in 0..run.readings.size {
+      rows[1 + at] == reading_row(run.readings[at], is_replaced(run.filing.labels, at))
     }
 
   var rows: List<List<Text>> = [["step", "reading", "x", "y", "z"]]
-  var last_for_slot = Map<(Name, Slot), Int>()
-  for at, reading in logged {
-    invariant every done in 0..at {
-      last_for_slot.get((logged[done].step, logged[done].slot)) is some(newest)
-        and done <= newest < at
-        and logged[newest].step == logged[done].step
-        and logged[newest].slot == logged[done].slot
-    }
-
-    last_for_slot[(reading.step, reading.slot)] = at
-  }
-
-  for at, reading in logged {
+  for at, reading in run.readings {
     invariant rows.size == 1 + at
     invariant every done in 0..at {
-      rows[1 + done] == reading_row(logged[done], is_replaced(logged, done))
+      rows[1 + done] == reading_row(run.readings[done], is_replaced(run.filing.labels, done))
     }
 
-    rows.push(reading_row(reading, last_for_slot.get((reading.step, reading.slot)) != at))
+    label = run.filing.labels[at]
+    rows.push(reading_row(reading, run.filing.newest(label.place, label.slot) != at))
   }
 
   unicode.format_table(rows, [:left, :left, :right, :right, :right])

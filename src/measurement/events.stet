@@ -12,9 +12,9 @@ pub spec fn may_follow(run: Run?, event: Event) -> Bool {
     :started(_) => run is none
     :measured(reading) => run is some(begun)
       and begun.has_slot(reading.slot)
-      and not runs.was_read(begun.readings, reading.step, reading.slot)
+      and not begun.was_read(reading.step, reading.slot)
     :remeasured(reading) => run is some(begun)
-      and runs.latest(begun.readings, reading.step, reading.slot) is some(earlier)
+      and begun.latest(reading.step, reading.slot) is some(earlier)
       and earlier != reading.moment
   }
 }
@@ -25,7 +25,7 @@ pub spec fn is_in_effect(run: Run?, event: Event) -> Bool {
   run is some(begun) and match event {
     :started(positions) => begun.positions == positions
     :measured(reading) | :remeasured(reading) =>
-      runs.latest(begun.readings, reading.step, reading.slot) == reading.moment
+      begun.latest(reading.step, reading.slot) == reading.moment
   }
 }
 
@@ -46,8 +46,7 @@ pub fn is_new(run: Run?, event: Event) -> Bool fails Refusal {
 
   // Only a technician who asks for it can overwrite a reading.
   claim if succeeds and result and event is :measured(reading) {
-    not readings_of(run)
-      .any(earlier => earlier.step == reading.step and earlier.slot == reading.slot)
+    run is some(begun) and not begun.was_read(reading.step, reading.slot)
   }
 
   match (run, event) {

@@ -2,6 +2,7 @@
 // complete.
 pub module
 
+import ./filing { Filing, Label }
 import ./moments { Raw, Vector }
 
 // The name of a specimen or a step. With no spaces or control characters, a name can't break a
@@ -28,47 +29,46 @@ pub type Refusal =
 pub type Run {
   pub readonly positions: Position,
   pub readonly readings: List<Reading> = [],  // in the order that they were logged
-  counted: Map<(Name, Slot), Raw> = Map(),
-  steps: Set<Name> = Set(),
+  pub readonly filing: Filing = Filing(),
 }
   claim every reading in @readings { @has_slot(reading.slot) }
-  claim @steps.keys() == steps_begun(@readings)
-  claim every step: Name {
-    every slot: Slot {
-      identical(@counted.get((step, slot)), latest(@readings, step, slot))
-    }
-  }
+  claim @filing.labels.size == @readings.size
+    and every at, reading in @readings { @filing.labels[at].slot == reading.slot }
 
 pub fn is_one_word(text: Str) -> Bool {
   not text.is_empty() and not text.chars.any(c => c.is_space() or c.is_unsafe_to_print())
 }
 
-pub spec fn was_read(readings: [Reading], step: Name, slot: Slot) -> Bool {
-  readings.any(reading => reading.step == step and reading.slot == slot)
+pub spec fn Run.has_readings(self, step: Name) -> Bool {
+  @filing.labels.any(label => label.place == :under(step))
 }
 
-// The moment that counts for a slot is the last one that was logged for it.
-pub spec fn latest(readings: [Reading], step: Name, slot: Slot) -> Raw? {
-  claim (result is not none) == was_read(readings, step, slot)
-
-  last = try readings.last()
-  if last.step == step and last.slot == slot { return last.moment }
-  latest(readings[..readings.size - 1], step, slot)
+pub spec fn Run.was_read(self, step: Name, slot: Slot) -> Bool {
+  @filing.labels.has(Label { place: :under(step), slot })
 }
 
-// Each step that has a reading, once, in the order of their first readings.
-spec fn steps_begun(readings: [Reading]) -> [Name] {
+// The moment that counts for a slot is the last one logged of those that the step has for it.
+pub spec fn Run.latest(self, step: Name, slot: Slot) -> Raw? {
+  claim (result is not none) == @was_read(step, slot)
+
+  at = try @filing.labels.find_last_where(label => label == Label { place: :under(step), slot })
+  @readings[at].moment
+}
+
+// Each step that has a reading, once, in the order of their earliest readings.
+spec fn steps_begun(labels: [Label]) -> [Name] {
   claim every step: Name {
-    result.has(step) == readings.any(reading => reading.step == step)
+    result.has(step) == labels.any(label => label.place == :under(step))
   }
 
   claim every i in 0..result.size {
     every j in 0..i { result[i] != result[j] }
   }
 
-  last = readings.last() else return []
-  earlier = steps_begun(readings[..readings.size - 1])
-  if earlier.has(last.step) { earlier } else { earlier + [last.step] }
+  last = labels.last() else return []
+  earlier = steps_begun(labels[..labels.size - 1])
+  :under(step) = last.place
+  if earlier.has(step) { earlier } else { earlier + [step] }
 }
 
 pub spec fn Run.has_slot(self, slot: Slot) -> Bool {
@@ -76,8 +76,8 @@ pub spec fn Run.has_slot(self, slot: Slot) -> Bool {
 }
 
 pub spec fn Run.is_complete(self, step: Name) -> Bool {
-  was_read(@readings, step, :background) and every position: Position {
-    if position <= @positions { was_read(@readings, step, :position(position)) }
+  @was_read(step, :background) and every position: Position {
+    if position <= @positions { @was_read(step, :position(position)) }
   }
 }
 
@@ -95,32 +95,36 @@ fn Run.check_slot(self, slot: Slot) {
   }
 }
 
+fn Run.counted(self, step: Name, slot: Slot) -> Raw? {
+  claim identical(result, @latest(step, slot))
+
+  @readings[try @filing.newest(:under(step), slot)].moment
+}
+
 // Decides whether a technician's reading should be logged. Returns false if it's there already, so
 // that a command can safely be repeated after a crash.
 pub fn Run.is_new(self, reading: Reading) -> Bool fails Refusal {
-  spec earlier = latest(@readings, reading.step, reading.slot)
+  spec earlier = @latest(reading.step, reading.slot)
   claim fails
     == ((reading.slot is :position(position) and position > @positions)
       or (earlier is some(moment) and moment != reading.moment))
-  claim if succeeds {
-    result == not was_read(@readings, reading.step, reading.slot)
-  }
+  claim if succeeds { result == not @was_read(reading.step, reading.slot) }
 
   @check_slot(reading.slot)
-  counted = @counted.get((reading.step, reading.slot)) else return true
+  counted = @counted(reading.step, reading.slot) else return true
   if counted != reading.moment { fail Refusal.already_read(counted) }
   false
 }
 
 // Like `is_new`, for a reading that's meant to take the place of an earlier one.
 pub fn Run.is_new_replacement(self, reading: Reading) -> Bool fails Refusal {
-  spec earlier = latest(@readings, reading.step, reading.slot)
+  spec earlier = @latest(reading.step, reading.slot)
   claim fails
     == ((reading.slot is :position(position) and position > @positions) or earlier is none)
   claim if succeeds { result == (earlier != reading.moment) }
 
   @check_slot(reading.slot)
-  counted = @counted.get((reading.step, reading.slot)) else fail Refusal.nothing_to_replace
+  counted = @counted(reading.step, reading.slot) else fail Refusal.nothing_to_replace
   counted != reading.moment
 }
 
@@ -129,10 +133,12 @@ pub fn Run.add(edit self, reading: Reading) fails Refusal {
   claim fails == (reading.slot is :position(position) and position > @positions)
   claim identical(@readings, if succeeds { old @readings + [reading] } else { old @readings })
   claim @positions == old @positions
+  claim @filing.labels
+    == old @filing.labels
+      + if succeeds { [Label { place: :under(reading.step), slot: reading.slot }] } else { [] }
 
   @check_slot(reading.slot)
-  @counted[(reading.step, reading.slot)] = reading.moment
-  @steps.add(reading.step)
+  @filing.add(Label { place: :under(reading.step), slot: reading.slot })
   @readings.push(reading)
 }
 
@@ -140,23 +146,22 @@ pub fn Run.add(edit self, reading: Reading) fails Refusal {
 // order, so that rounding doesn't depend on the order of logging.
 fn Run.position_moments(self, step: Name) -> List<Raw>? {
   claim (result is not none) == every position: Position {
-    if position <= @positions { was_read(@readings, step, :position(position)) }
+    if position <= @positions { @was_read(step, :position(position)) }
   }
 
   claim if result is some(found) {
-    found.size == @positions and every at in 0..@positions {
-      identical(some(found[at]), latest(@readings, step, :position(at + 1)))
-    }
+    found.size == @positions
+      and every at in 0..@positions { identical(some(found[at]), @latest(step, :position(at + 1))) }
   }
 
   var found = List<Raw>()
   for at in 0..@positions {
     invariant found.size == at
     invariant every done in 0..at {
-      identical(some(found[done]), latest(@readings, step, :position(done + 1)))
+      identical(some(found[done]), @latest(step, :position(done + 1)))
     }
 
-    found.push(try @counted.get((step, :position(at + 1))))
+    found.push(try @counted(step, :position(at + 1)))
   }
 
   found
@@ -167,17 +172,33 @@ pub fn Run.moment_at(self, step: Name) -> Vector? {
   claim (result is not none) == @is_complete(step)
   claim if result is some(moment) {
     @position_moments(step) is some(found)
-      and latest(@readings, step, :background) is some(background)
+      and @latest(step, :background) is some(background)
       and identical(moment, moments.corrected(found, background))
   }
 
-  background = try @counted.get((step, :background))
+  background = try @counted(step, :background)
   moments.corrected(try @position_moments(step), background)
+}
+
+// Returns every step, complete or not, in the path's order.
+pub fn Run.steps(self) -> List<Name> {
+  claim result == steps_begun(@filing.labels)
+
+  var begun = Set<Name>()
+  for at, label in @filing.labels {
+    invariant begun.keys() == steps_begun(@filing.labels[..at])
+
+    :under(step) = label.place
+    begun.add(step)
+  }
+
+  begun.into_list()
 }
 
 // Returns the demagnetization path, which is the complete steps in the order that they were begun.
 pub fn Run.completed_steps(self) -> List<CompletedStep> {
-  claim result.map(step => step.name) == steps_begun(@readings).filter(name => @is_complete(name))
+  claim result.map(step => step.name)
+    == steps_begun(@filing.labels).filter(name => @is_complete(name))
   claim every step in result { identical(some(step.moment), @moment_at(step.name)) }
 
   // Nothing that's half measured is reported, and no finished work is lost or counted twice.
@@ -186,7 +207,7 @@ pub fn Run.completed_steps(self) -> List<CompletedStep> {
   }
 
   var completed = List<CompletedStep>()
-  names = @steps.keys()
+  names = @steps()
   for at, name in names {
     invariant every other: Name {
       completed.count(step => step.name == other)

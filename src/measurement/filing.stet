@@ -1,0 +1,66 @@
+// Where each of a run's raw readings is filed. A reading is known here by its index in the run, and
+// is at first filed under the name that it was logged with.
+pub module
+
+import ./runs { Name, Slot }
+
+pub type Place = under(step: Name)
+
+// Of the readings that have the same label, the newest has replaced the others.
+pub data Label { place: Place, slot: Slot }
+
+// The readings in one place.
+data Group { members: List<Size> = [], newest: Map<Slot, Size> = Map() }
+
+pub type Filing {
+  pub readonly labels: List<Label> = [],  // one for each reading
+  groups: Map<Place, Group> = Map(),
+}
+  claim every at, label in @labels {
+    @groups.get(label.place) is some(group)
+      and group.members.has(at)
+      and group.newest.get(label.slot) is some(newest)
+      and at <= newest
+  }
+
+  claim every place, group in @groups {
+    not group.members.is_empty()
+      and every at in group.members { at < @labels.size and @labels[at].place == place }
+  }
+
+  claim every place, group in @groups {
+    every slot, at in group.newest { at < @labels.size and @labels[at] == Label { place, slot } }
+  }
+
+pub fn Filing.new() -> Filing {
+  claim result.labels.is_empty()
+
+  Filing {}
+}
+
+// Returns the index of the last reading with this place and slot.
+pub fn Filing.newest(self, place: Place, slot: Slot) -> Size? {
+  claim result == @labels.find_last_where(label => label == Label { place, slot })
+
+  group = try @groups.get(place)
+  group.newest.get(slot)
+}
+
+// Returns the slots that have a reading in this place.
+pub fn Filing.slots_in(self, place: Place) -> List<Slot> {
+  claim every slot: Slot { result.has(slot) == @labels.has(Label { place, slot }) }
+
+  group = @groups.get(place) else return []
+  group.newest.keys()
+}
+
+// Files the run's next reading.
+pub fn Filing.add(edit self, take label: Label) {
+  claim @labels == old @labels + [label]
+
+  at = @labels.size
+  edit group = @groups.get_or_insert(label.place, Group {})
+  group.members.push(at)
+  group.newest[label.slot] = at
+  @labels.push(label)
+}
