@@ -177,6 +177,92 @@ test "a replaced reading stays in the journal, but no longer counts" with scenar
   })
 }
 
+fn run_all(commands: [Text]) {
+  for command in commands { _ = spinner(command) }
+}
+
+// Expects the command to be refused for this reason, and to record nothing.
+fn expect_refusal(arguments: Str, reason: Str) {
+  seal = read_file_bytes("lab/readings.seal")
+  readings = spinner("readings A")
+  expect run_command("lab {arguments}") == failure(1, reason)
+  expect spinner("readings A") == readings and read_file_bytes("lab/readings.seal") == seal
+}
+
+test "a renamed step joins the other, at the place of their earliest reading" with scenarios {
+  with_specimen(() => {
+    run_all([
+      "log A AF2O 1 9 0 0",
+      "background A AF30 0 0 0",
+      "log A AF30 1 1 0 0",
+      "log A AF30 2 1 0 0",
+      "log A AF2O 1 3 0 0 --replace",
+      "background A AF20 1 0 0",
+      "log A AF20 2 5 0 0",
+    ])
+    expect spinner("rename A AF2O AF20") == "renamed A AF2O to AF20 (step complete)\n"
+    expect spinner("export A").lines()[1..] == ["AF20,3,0,0,3,0,0", "AF30,1,0,0,1,0,0"]
+    expect spinner("readings A").lines() == [
+      "step  reading     x  y  z",
+      "AF2O  position 1  9  0  0  replaced, now AF20",
+      "AF30  background  0  0  0",
+      "AF30  position 1  1  0  0",
+      "AF30  position 2  1  0  0",
+      "AF2O  position 1  3  0  0  now AF20",
+      "AF20  background  1  0  0",
+      "AF20  position 2  5  0  0",
+    ]
+  })
+}
+
+test "a moved reading is under its new name like any other, and frees the old" with scenarios {
+  with_specimen(() => {
+    _ = spinner("log A X 1 1 2 3")
+    expect spinner("rename A X Y")
+      == "renamed A X to Y (step incomplete: 1 of 2 positions, no background)\n"
+    expect spinner("log A Y 1 1 2 3").starts_with("already logged")
+    expect_refusal(
+      "log A Y 1 4 5 6",
+      "that was already read as 1 2 3 (to change it, add --replace)",
+    )
+    expect_refusal("log A X 1 4 5 6 --replace", "there's no such reading to replace")
+    run_all(["log A Y 1 4 5 6 --replace", "log A X 1 1 2 3", "rename A X Z", "rename A Y X"])
+    expect spinner("readings A").lines()[1..] == [
+      "X     position 1  1  2  3  replaced",
+      "Y     position 1  4  5  6  now X",
+      "X     position 1  1  2  3  now Z",
+    ]
+  })
+}
+
+test "a rename that's refused says why, and records nothing" with scenarios {
+  with_specimen(() => {
+    run_all(["log A X 2 1 2 3", "background A X 0 0 0", "log A Y 2 1 2 3", "background A Z 0 0 0"])
+    expect_refusal("rename A W X", "that step has no readings")
+    expect_refusal("rename A X X", "the old and new names are the same")
+    expect_refusal("rename A X Y", "both steps have a reading in position 2")
+    expect_refusal("rename A X Z", "both steps have a background")
+    expect_refusal("rename B X W", "no specimen of that name has been started")
+    expect run_command("lab rename A X 'AF 10'").exit_code == 2
+    expect run_command("lob rename A X W") == failure(3, "there's no journal in that folder")
+  })
+}
+
+test "a correction is a repeat only until more is recorded for its specimen" with scenarios {
+  with_specimen(() => {
+    _ = spinner("log A X 1 1 2 3")
+    line = spinner("rename A X Y")
+
+    // None of these records anything for A.
+    run_all(["start B --positions 1", "start A --positions 2", "log A Y 1 1 2 3"])
+    expect_refusal("rename A X Z", "that step has no readings")
+    expect spinner("rename A X Y") == "already {line}"
+
+    _ = spinner("log A Y 2 1 2 3")
+    expect_refusal("rename A X Y", "that step has no readings")
+  })
+}
+
 // Runs a scene in which A's first step lacks only its second position.
 fn with_step_nearly_done(scene: fn()) {
   with_specimen(() => {

@@ -5,7 +5,7 @@ import cli
 import journal
 import measurement/events { Event }
 import measurement/moments { Component, Vector }
-import measurement/runs { Name, Position, Reading, Slot }
+import measurement/runs { Correction, Name, Position, Reading, Slot }
 import ./reports
 
 pub type Command =
@@ -23,6 +23,8 @@ pub type Command =
   )
   // log a reading of the empty holder
   | background(specimen: Name, step: Name, x: Component, y: Component, z: Component, Logging)
+  // move a step's readings to another name, joining any that it has
+  | rename(specimen: Name, old: Name, new: Name)
   // list a specimen's raw readings, in the order they were logged
   | readings(specimen: Name)
   // list a specimen's completed steps, with their corrected moments
@@ -52,6 +54,7 @@ spec fn asks_to_log(command: Command, name: Name, event: Event) -> Bool {
       and logs_reading(event, step, :position(position), Vector { x, y, z }, logging)
     :background(specimen, step, x, y, z, logging) =>
       name == specimen and logs_reading(event, step, :background, Vector { x, y, z }, logging)
+    :rename(specimen, from, to) => name == specimen and event == :corrected(:rename(from, to))
     :readings(_) | :steps(_) | :export(_) => false
   }
 }
@@ -74,8 +77,7 @@ spec fn logs_reading(
 pub fn run(folder: Path, command: Command) -> Text {
   // Only what the technician asked for is logged, and it's never confirmed unless it was.
   claim before journal.record(_, specimen, event) { asks_to_log(command, specimen, event) }
-  claim if succeeds
-      and command is :start(_, _) | :log(_, _, _, _, _, _, _) | :background(_, _, _, _, _, _) {
+  claim if succeeds and command is not :readings(_) | :steps(_) | :export(_) {
     journal.record returned _
   }
 
@@ -109,6 +111,7 @@ pub fn run(folder: Path, command: Command) -> Text {
       reading = Reading { step, slot: :background, moment: Vector { x, y, z } }
       log(folder, specimen, reading, logging)
     }
+    :rename(specimen, from, to) => correct(folder, specimen, :rename(from, to))
     :readings(specimen) => reports.readings(journal.load(folder, specimen))
     :steps(specimen) => reports.steps(journal.load(folder, specimen).completed_steps())
     :export(specimen) => reports.path_csv(journal.load(folder, specimen).completed_steps())
@@ -133,4 +136,21 @@ fn log(folder: Path, specimen: Name, reading: Reading, logging: Logging) -> Text
   verb = if confirmation.was_repeat { "already logged" } else { "logged" }
   progress = reports.progress(confirmation.run, reading.step)
   "{verb} {specimen} {reading.step} {reports.slot_name(reading.slot)} ({progress})\n"
+}
+
+fn correct(folder: Path, specimen: Name, correction: Correction) -> Text {
+  claim before reports.progress(corrected, step) {
+    correction is :rename(_, name)
+      and step == name
+      and last journal.record returned confirmation
+      and identical(corrected, confirmation.run)
+  }
+
+  confirmation = journal.record(folder, specimen, :corrected(correction))
+  line = match correction {
+    :rename(from, to) =>
+      "renamed {specimen} {from} to {to} ({reports.progress(confirmation.run, to)})\n"
+  }
+
+  if confirmation.was_repeat { "already {line}" } else { line }
 }

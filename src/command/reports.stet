@@ -2,7 +2,7 @@
 import csv
 import printf
 import unicode
-import measurement/filing { Label }
+import measurement/filing { Label, Place }
 import measurement/runs { CompletedStep, Name, Reading, Run, Slot }
 
 pub fn slot_name(slot: Slot) -> Text {
@@ -23,8 +23,17 @@ pub fn progress(run: Run, step: Name) -> Text {
   "step incomplete: {positions_read} of {run.positions} positions, {background}"
 }
 
+// Says what has become of a reading since it was logged.
+fn marks(reading: Reading, place: Place, is_replaced: Bool) -> List<Text> {
+  var found = List<Text>()
+  if is_replaced { found.push("replaced") }
+  :under(step) = place
+  if step != reading.step { found.push("now {step}") }
+  found
+}
+
 // Each number is printed in full, so it's exactly the one that was logged.
-fn reading_row(reading: Reading, is_replaced: Bool) -> List<Text> {
+fn reading_row(reading: Reading, place: Place, is_replaced: Bool) -> List<Text> {
   moment = reading.moment
   var row: List<Text> = [
     reading.step,
@@ -33,7 +42,8 @@ fn reading_row(reading: Reading, is_replaced: Bool) -> List<Text> {
     "{moment.y}",
     "{moment.z}",
   ]
-  if is_replaced { row.push("replaced") }
+  notes = marks(reading, place, is_replaced)
+  if not notes.is_empty() { row.push(notes.join(", ")) }
   row
 }
 
@@ -42,22 +52,24 @@ spec fn is_replaced(labels: [Label], at: Int) -> Bool {
 }
 
 pub fn readings(run: Run) -> Text {
+  spec labels = run.filing.labels
   claim last unicode.format_table(rows, _) returned text
     and result == text
     and rows.size == 1 + run.readings.size
     and every at in 0..run.readings.size {
-      rows[1 + at] == reading_row(run.readings[at], is_replaced(run.filing.labels, at))
+      rows[1 + at] == reading_row(run.readings[at], labels[at].place, is_replaced(labels, at))
     }
 
   var rows: List<List<Text>> = [["step", "reading", "x", "y", "z"]]
   for at, reading in run.readings {
     invariant rows.size == 1 + at
     invariant every done in 0..at {
-      rows[1 + done] == reading_row(run.readings[done], is_replaced(run.filing.labels, done))
+      rows[1 + done]
+        == reading_row(run.readings[done], labels[done].place, is_replaced(labels, done))
     }
 
     label = run.filing.labels[at]
-    rows.push(reading_row(reading, run.filing.newest(label.place, label.slot) != at))
+    rows.push(reading_row(reading, label.place, run.filing.newest(label.place, label.slot) != at))
   }
 
   unicode.format_table(rows, [:left, :left, :right, :right, :right])

@@ -70,6 +70,8 @@ test "a record that makes no sense is damage, and isn't skipped" {
     saved_for_a(:remeasured(first)),
     saved_for_a(:measured(reading(:position(1), 2.0))),
     saved_for_a(:remeasured(reading(:position(2), 2.0))),
+    saved_for_a(:corrected(:rename("AF10", "AF20"))),
+    saved_for_a(:corrected(:rename("NRM", "NRM"))),
   )
   _ = record("lab", "A", :started(2))
   _ = record("lab", "A", :measured(first))

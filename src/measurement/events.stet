@@ -2,9 +2,13 @@
 // events in order.
 pub module
 
-import ./runs { Position, Reading, Refusal, Run }
+import ./runs { Correction, Position, Reading, Refusal, Run }
 
-pub type Event = started(positions: Position) | measured(Reading) | remeasured(Reading)
+pub type Event =
+  | started(positions: Position)
+  | measured(Reading)
+  | remeasured(Reading)
+  | corrected(Correction)
 
 // Whether the event would change the run, in a way that a technician may.
 pub spec fn may_follow(run: Run?, event: Event) -> Bool {
@@ -16,16 +20,18 @@ pub spec fn may_follow(run: Run?, event: Event) -> Bool {
     :remeasured(reading) => run is some(begun)
       and begun.latest(reading.step, reading.slot) is some(earlier)
       and earlier != reading.moment
+    :corrected(correction) => run is some(begun) and begun.allows(correction)
   }
 }
 
-// Whether the run is as the event says: it has that many positions, or that reading is the one that
-// counts for its slot.
+// Whether the run is as the event says: it has that many positions, that reading is the one that
+// counts for its slot, or that correction is the last thing that happened to it.
 pub spec fn is_in_effect(run: Run?, event: Event) -> Bool {
   run is some(begun) and match event {
     :started(positions) => begun.positions == positions
     :measured(reading) | :remeasured(reading) =>
       begun.latest(reading.step, reading.slot) == reading.moment
+    :corrected(correction) => begun.last_correction == correction
   }
 }
 
@@ -51,13 +57,14 @@ pub fn is_new(run: Run?, event: Event) -> Bool fails Refusal {
 
   match (run, event) {
     (none, :started(_)) => true
-    (none, :measured(_) | :remeasured(_)) => fail Refusal.not_started
+    (none, :measured(_) | :remeasured(_) | :corrected(_)) => fail Refusal.not_started
     (some(begun), :started(positions)) => {
       if positions != begun.positions { fail Refusal.already_started(begun.positions) }
       false
     }
     (some(begun), :measured(reading)) => begun.is_new(reading)
     (some(begun), :remeasured(reading)) => begun.is_new_replacement(reading)
+    (some(begun), :corrected(correction)) => begun.is_new_correction(correction)
   }
 }
 
@@ -80,6 +87,10 @@ pub fn apply(edit run: Run?, event: Event) fails Refusal {
     :measured(reading) | :remeasured(reading) => {
       edit begun = run else fail Refusal.not_started
       begun.add(reading)
+    }
+    :corrected(correction) => {
+      edit begun = run else fail Refusal.not_started
+      begun.correct(correction)
     }
   }
 }

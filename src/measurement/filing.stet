@@ -46,12 +46,33 @@ pub fn Filing.newest(self, place: Place, slot: Slot) -> Size? {
   group.newest.get(slot)
 }
 
+pub fn Filing.is_empty(self, place: Place) -> Bool {
+  claim result == not @labels.any(label => label.place == place)
+
+  not @groups.has(place)
+}
+
 // Returns the slots that have a reading in this place.
 pub fn Filing.slots_in(self, place: Place) -> List<Slot> {
   claim every slot: Slot { result.has(slot) == @labels.has(Label { place, slot }) }
 
   group = @groups.get(place) else return []
   group.newest.keys()
+}
+
+spec fn is_shared(labels: [Label], one: Place, other: Place, slot: Slot) -> Bool {
+  labels.has(Label { place: one, slot }) and labels.has(Label { place: other, slot })
+}
+
+// Returns a slot that has a reading in both places, if any does.
+pub fn Filing.shared_slot(self, one: Place, other: Place) -> Slot? {
+  claim if result is some(slot) {
+    is_shared(@labels, one, other, slot)
+  } else {
+    every slot: Slot { not is_shared(@labels, one, other, slot) }
+  }
+
+  @slots_in(one).first_where(slot => @newest(other, slot) is not none)
 }
 
 // Files the run's next reading.
@@ -63,4 +84,21 @@ pub fn Filing.add(edit self, take label: Label) {
   group.members.push(at)
   group.newest[label.slot] = at
   @labels.push(label)
+}
+
+// Moves every reading in one place to another, where they join any that it has.
+pub fn Filing.move(edit self, from: Place, to: Place) {
+  proved require from != to
+  proved require every slot: Slot { not is_shared(@labels, from, to, slot) }
+
+  claim @labels.size == old @labels.size and every at, label in old @labels {
+    @labels[at] == if label.place == from { Label { ..label, place: to } } else { label }
+  }
+
+  moved = @groups.swap_remove(from) else return
+  for at in moved.members { @labels[at].place = to }
+
+  edit joined = @groups.get_or_insert(to, Group {})
+  joined.members.extend(moved.members)
+  for slot, at in moved.newest { joined.newest[slot] = at }
 }

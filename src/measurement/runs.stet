@@ -2,7 +2,9 @@
 // complete.
 pub module
 
-import ./filing { Filing, Label }
+part corrections
+
+import ./filing { Filing, Label, Place }
 import ./moments { Raw, Vector }
 
 // The name of a specimen or a step. With no spaces or control characters, a name can't break a
@@ -25,15 +27,22 @@ pub type Refusal =
   | no_such_position(positions: Position)
   | already_read(Raw)
   | nothing_to_replace
+  | no_readings
+  | same_name
+  | both_read(Slot)
 
 pub type Run {
   pub readonly positions: Position,
   pub readonly readings: List<Reading> = [],  // in the order that they were logged
   pub readonly filing: Filing = Filing(),
+  pub readonly last_correction: Correction? = none,  // unless a reading has been logged since
 }
   claim every reading in @readings { @has_slot(reading.slot) }
   claim @filing.labels.size == @readings.size
     and every at, reading in @readings { @filing.labels[at].slot == reading.slot }
+
+  // So a correction that could be made is never taken for a repeat.
+  claim if @last_correction is some(correction) { not @allows(correction) }
 
 pub fn is_one_word(text: Str) -> Bool {
   not text.is_empty() and not text.chars.any(c => c.is_space() or c.is_unsafe_to_print())
@@ -133,6 +142,7 @@ pub fn Run.add(edit self, reading: Reading) fails Refusal {
   claim fails == (reading.slot is :position(position) and position > @positions)
   claim identical(@readings, if succeeds { old @readings + [reading] } else { old @readings })
   claim @positions == old @positions
+  claim if succeeds { @last_correction is none }
   claim @filing.labels
     == old @filing.labels
       + if succeeds { [Label { place: :under(reading.step), slot: reading.slot }] } else { [] }
@@ -140,6 +150,7 @@ pub fn Run.add(edit self, reading: Reading) fails Refusal {
   @check_slot(reading.slot)
   @filing.add(Label { place: :under(reading.step), slot: reading.slot })
   @readings.push(reading)
+  @last_correction = none
 }
 
 // Returns the step's moment in each position, or none if one is missing. They're in the holder's

@@ -1,0 +1,78 @@
+// Corrections to a run's steps. Each moves all the readings in one place to another, and leaves the
+// raw readings as they are.
+part of runs
+
+pub type Correction = rename(from: Name, to: Name)
+
+// Whether the rules let a technician make this correction.
+pub spec fn Run.allows(self, correction: Correction) -> Bool {
+  match correction {
+    :rename(from, to) => @has_readings(from)
+      and from != to
+      and every slot: Slot { not (@was_read(from, slot) and @was_read(to, slot)) }
+  }
+}
+
+// Where a correction leaves a reading that was in this place.
+spec fn Run.place_after(self, correction: Correction, place: Place) -> Place {
+  match correction {
+    :rename(from, to) => if place == :under(from) { :under(to) } else { place }
+  }
+}
+
+// Whether this run is the earlier one with just that correction made.
+pub spec fn Run.is_corrected(self, earlier: Run, correction: Correction) -> Bool {
+  identical(@readings, earlier.readings)
+    and @positions == earlier.positions
+    and @last_correction == correction
+    and @filing.labels.size == earlier.filing.labels.size
+    and every at, label in earlier.filing.labels {
+      @filing.labels[at] == Label { ..label, place: earlier.place_after(correction, label.place) }
+    }
+}
+
+fn Run.check_correction(self, correction: Correction) fails Refusal {
+  claim succeeds == @allows(correction)
+
+  match correction {
+    :rename(from, to) => {
+      if @filing.is_empty(:under(from)) { fail Refusal.no_readings }
+      if from == to { fail Refusal.same_name }
+      if @filing.shared_slot(:under(from), :under(to)) is some(slot) {
+        fail Refusal.both_read(slot)
+      }
+    }
+  }
+}
+
+// Like `is_new`, for a correction. It's only there already if nothing has been logged since.
+pub fn Run.is_new_correction(self, correction: Correction) -> Bool fails Refusal {
+  claim succeeds == (@allows(correction) or @last_correction == correction)
+  claim if succeeds {
+    result == @allows(correction) and result == (@last_correction != correction)
+  }
+
+  if @last_correction == correction { return false }
+  @check_correction(correction)
+  true
+}
+
+// Makes a correction that has been logged.
+pub fn Run.correct(edit self, correction: Correction) fails Refusal {
+  claim succeeds == (old self).allows(correction)
+  claim if succeeds { @is_corrected(old self, correction) } else { identical(self, old self) }
+
+  // No reading takes another's place, and one that was replaced never counts again.
+  claim every i in 0..@readings.size {
+    every j in 0..@readings.size {
+      (@filing.labels[i] == @filing.labels[j]) == (old @filing.labels[i] == old @filing.labels[j])
+    }
+  }
+
+  @check_correction(correction)
+  match correction {
+    :rename(from, to) => @filing.move(:under(from), :under(to))
+  }
+
+  @last_correction = correction
+}
