@@ -34,6 +34,8 @@ fn explain_refusal(refusal: Refusal) -> Text {
     :same_name => "the old and new names are the same"
     :both_read(:background) => "both steps have a background"
     :both_read(:position(position)) => "both steps have a reading in position {position}"
+    :nothing_to_restore => "that step has no withdrawal to undo"
+    :name_in_use => "that name has readings now (rename or withdraw them first)"
   }
 }
 

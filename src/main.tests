@@ -263,6 +263,77 @@ test "a correction is a repeat only until more is recorded for its specimen" wit
   })
 }
 
+// Completes a step of A, with this moment along x.
+fn measure(step: Str, x: Int) {
+  run_all(["background A {step} 0 0 0", "log A {step} 1 {x} 0 0", "log A {step} 2 {x} 0 0"])
+}
+
+// Returns the name and x of each of A's exported steps.
+fn exported() -> List<Text> {
+  spinner("export A").lines()[1..].map(line => line.split(',').list()[..2].join(" "))
+}
+
+test "a restored step returns to its place, and one measured afresh comes last" with scenarios {
+  with_specimen(() => {
+    measure("NRM", 1)
+    measure("AF10", 2)
+    expect spinner("withdraw A NRM") == "withdrawn A NRM\n"
+    expect spinner("withdraw A NRM") == "already withdrawn A NRM\n"
+    expect exported() == ["AF10 2"]
+    expect not spinner("steps A").contains("NRM")
+
+    measure("NRM", 3)
+    expect exported() == ["AF10 2", "NRM 3"]
+
+    _ = spinner("withdraw A NRM")
+    expect spinner("restore A NRM") == "restored A NRM (step complete)\n"
+    expect spinner("restore A NRM") == "already restored A NRM (step complete)\n"
+    expect exported() == ["AF10 2", "NRM 3"]
+
+    // The earlier withdrawal stays with the name.
+    _ = spinner("rename A NRM AF20")
+    expect_refusal("restore A AF20", "that step has no withdrawal to undo")
+    _ = spinner("restore A NRM")
+    expect exported() == ["NRM 1", "AF10 2", "AF20 3"]
+  })
+}
+
+test "a withdrawn reading is only shown, and neither counts nor is replaced" with scenarios {
+  with_specimen(() => {
+    run_all(["log A X 1 1 0 0", "log A X 1 2 0 0 --replace", "rename A X Y", "withdraw A Y"])
+    expect_refusal("log A Y 1 3 0 0 --replace", "there's no such reading to replace")
+    expect spinner("log A Y 2 3 0 0")
+      == "logged A Y position 2 (step incomplete: 1 of 2 positions, no background)\n"
+    expect spinner("log A Y 1 2 0 0").starts_with("logged")
+    _ = spinner("withdraw A Y")
+    expect spinner("readings A").lines()[1..] == [
+      "X     position 1  1  0  0  replaced, withdrawn, now Y",
+      "X     position 1  2  0  0  withdrawn, now Y",
+      "Y     position 2  3  0  0  withdrawn",
+      "Y     position 1  2  0  0  withdrawn",
+    ]
+
+    expect spinner("restore A Y")
+      == "restored A Y (step incomplete: 2 of 2 positions, no background)\n"
+    expect spinner("log A Y 2 3 0 0").starts_with("already logged")
+  })
+}
+
+test "a withdrawal or a restoration that's refused says why, and records nothing" with scenarios {
+  with_specimen(() => {
+    _ = spinner("log A X 1 1 2 3")
+    expect_refusal("withdraw A Y", "that step has no readings")
+    expect_refusal("restore A X", "that step has no withdrawal to undo")
+    _ = spinner("withdraw A X")
+    expect_refusal("rename A X Y", "that step has no readings")
+    _ = spinner("log A X 2 1 2 3")
+    expect_refusal("restore A X", "that name has readings now (rename or withdraw them first)")
+    run_all(["rename A X Y", "restore A X", "rename A X Y"])
+    expect_refusal("withdraw A X", "that step has no readings")
+    expect_refusal("restore A X", "that step has no withdrawal to undo")
+  })
+}
+
 // Runs a scene in which A's first step lacks only its second position.
 fn with_step_nearly_done(scene: fn()) {
   with_specimen(() => {

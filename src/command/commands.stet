@@ -25,6 +25,10 @@ pub type Command =
   | background(specimen: Name, step: Name, x: Component, y: Component, z: Component, Logging)
   // move a step's readings to another name, joining any that it has
   | rename(specimen: Name, old: Name, new: Name)
+  // set a step's readings aside, so that they count toward nothing
+  | withdraw(specimen: Name, step: Name)
+  // undo a step's latest withdrawal
+  | restore(specimen: Name, step: Name)
   // list a specimen's raw readings, in the order they were logged
   | readings(specimen: Name)
   // list a specimen's completed steps, with their corrected moments
@@ -55,6 +59,8 @@ spec fn asks_to_log(command: Command, name: Name, event: Event) -> Bool {
     :background(specimen, step, x, y, z, logging) =>
       name == specimen and logs_reading(event, step, :background, Vector { x, y, z }, logging)
     :rename(specimen, from, to) => name == specimen and event == :corrected(:rename(from, to))
+    :withdraw(specimen, step) => name == specimen and event == :corrected(:withdraw(step))
+    :restore(specimen, step) => name == specimen and event == :corrected(:restore(step))
     :readings(_) | :steps(_) | :export(_) => false
   }
 }
@@ -112,6 +118,8 @@ pub fn run(folder: Path, command: Command) -> Text {
       log(folder, specimen, reading, logging)
     }
     :rename(specimen, from, to) => correct(folder, specimen, :rename(from, to))
+    :withdraw(specimen, step) => correct(folder, specimen, :withdraw(step))
+    :restore(specimen, step) => correct(folder, specimen, :restore(step))
     :readings(specimen) => reports.readings(journal.load(folder, specimen))
     :steps(specimen) => reports.steps(journal.load(folder, specimen).completed_steps())
     :export(specimen) => reports.path_csv(journal.load(folder, specimen).completed_steps())
@@ -140,7 +148,7 @@ fn log(folder: Path, specimen: Name, reading: Reading, logging: Logging) -> Text
 
 fn correct(folder: Path, specimen: Name, correction: Correction) -> Text {
   claim before reports.progress(corrected, step) {
-    correction is :rename(_, name)
+    correction is :rename(_, name) | :restore(name)
       and step == name
       and last journal.record returned confirmation
       and identical(corrected, confirmation.run)
@@ -150,6 +158,8 @@ fn correct(folder: Path, specimen: Name, correction: Correction) -> Text {
   line = match correction {
     :rename(from, to) =>
       "renamed {specimen} {from} to {to} ({reports.progress(confirmation.run, to)})\n"
+    :withdraw(step) => "withdrawn {specimen} {step}\n"
+    :restore(step) => "restored {specimen} {step} ({reports.progress(confirmation.run, step)})\n"
   }
 
   if confirmation.was_repeat { "already {line}" } else { line }

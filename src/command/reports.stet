@@ -27,8 +27,8 @@ pub fn progress(run: Run, step: Name) -> Text {
 fn marks(reading: Reading, place: Place, is_replaced: Bool) -> List<Text> {
   var found = List<Text>()
   if is_replaced { found.push("replaced") }
-  :under(step) = place
-  if step != reading.step { found.push("now {step}") }
+  if place is :withdrawn(_, _) { found.push("withdrawn") }
+  if place.name() != reading.step { found.push("now {place.name()}") }
   found
 }
 

@@ -1,7 +1,7 @@
 import file_details
 import system { FakeDisk }
 import measurement/moments { Vector }
-import measurement/runs { Reading, Slot }
+import measurement/runs { Correction, Reading, Slot }
 import server/wal { ended }
 
 with Fs, Disk, FileInfo, FileControl = FakeDisk.new()
@@ -72,6 +72,8 @@ test "a record that makes no sense is damage, and isn't skipped" {
     saved_for_a(:remeasured(reading(:position(2), 2.0))),
     saved_for_a(:corrected(:rename("AF10", "AF20"))),
     saved_for_a(:corrected(:rename("NRM", "NRM"))),
+    saved_for_a(:corrected(:withdraw("AF10"))),
+    saved_for_a(:corrected(:restore("NRM"))),
   )
   _ = record("lab", "A", :started(2))
   _ = record("lab", "A", :measured(first))
@@ -81,6 +83,19 @@ test "a record that makes no sense is damage, and isn't skipped" {
 
   expect load("lab", "A") fails :unavailable(_)
   expect record("lab", "A", :started(2)) fails :unavailable(_)
+}
+
+test "a correction that's doubled is damage, and isn't taken for a repeat" {
+  corrections: List<Correction> = [:rename("NRM", "AF10"), :withdraw("AF10"), :restore("AF10")]
+  last = each(0..3)
+  _ = record("lab", "A", :started(2))
+  _ = record("lab", "A", :measured(reading(:position(1), 1.0)))
+  for correction in corrections[..last + 1] { _ = record("lab", "A", :corrected(correction)) }
+  var log = wal.open_blocking("lab", log_name, _ => true)
+  log.append(saved_for_a(:corrected(corrections[last])))
+  ended(log)
+
+  expect load("lab", "A") fails :unavailable(_)
 }
 
 // The first release wrote these files. Never make them again, since labs have journals like it.

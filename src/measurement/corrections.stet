@@ -2,7 +2,10 @@
 // raw readings as they are.
 part of runs
 
-pub type Correction = rename(from: Name, to: Name)
+pub type Correction = rename(from: Name, to: Name) | withdraw(step: Name) | restore(step: Name)
+
+// Returns how many of this name's withdrawals haven't been undone.
+fn Run.withdrawals_of(self, step: Name) -> Size { @withdrawals.get(step) else 0 }
 
 // Whether the rules let a technician make this correction.
 pub spec fn Run.allows(self, correction: Correction) -> Bool {
@@ -10,6 +13,9 @@ pub spec fn Run.allows(self, correction: Correction) -> Bool {
     :rename(from, to) => @has_readings(from)
       and from != to
       and every slot: Slot { not (@was_read(from, slot) and @was_read(to, slot)) }
+    :withdraw(step) => @has_readings(step)
+    :restore(step) => not @has_readings(step)
+      and @filing.labels.any(label => label.place is :withdrawn(name, _) and name == step)
   }
 }
 
@@ -17,6 +23,16 @@ pub spec fn Run.allows(self, correction: Correction) -> Bool {
 spec fn Run.place_after(self, correction: Correction, place: Place) -> Place {
   match correction {
     :rename(from, to) => if place == :under(from) { :under(to) } else { place }
+    :withdraw(step) => if place == :under(step) {
+      :withdrawn(step, @withdrawals_of(step) + 1)
+    } else {
+      place
+    }
+    :restore(step) => if place == :withdrawn(step, @withdrawals_of(step)) {
+      :under(step)
+    } else {
+      place
+    }
   }
 }
 
@@ -41,6 +57,11 @@ fn Run.check_correction(self, correction: Correction) fails Refusal {
       if @filing.shared_slot(:under(from), :under(to)) is some(slot) {
         fail Refusal.both_read(slot)
       }
+    }
+    :withdraw(step) => if @filing.is_empty(:under(step)) { fail Refusal.no_readings }
+    :restore(step) => {
+      if @withdrawals_of(step) == 0 { fail Refusal.nothing_to_restore }
+      if not @filing.is_empty(:under(step)) { fail Refusal.name_in_use }
     }
   }
 }
@@ -72,6 +93,16 @@ pub fn Run.correct(edit self, correction: Correction) fails Refusal {
   @check_correction(correction)
   match correction {
     :rename(from, to) => @filing.move(:under(from), :under(to))
+    :withdraw(step) => {
+      number = @withdrawals_of(step) + 1
+      @filing.move(:under(step), :withdrawn(step, number))
+      @withdrawals[step] = number
+    }
+    :restore(step) => {
+      number = @withdrawals_of(step)
+      @filing.move(:withdrawn(step, number), :under(step))
+      @withdrawals[step] = number - 1
+    }
   }
 
   @last_correction = correction

@@ -4,7 +4,14 @@ pub module
 
 import ./runs { Name, Slot }
 
-pub type Place = under(step: Name)
+// A name's withdrawals are counted from 1, leaving out those that have been undone.
+pub type Place = under(step: Name) | withdrawn(step: Name, withdrawal: Size)
+
+pub fn Place.name(self) -> Str {
+  match self {
+    :under(step) | :withdrawn(step, _) => step
+  }
+}
 
 // Of the readings that have the same label, the newest has replaced the others.
 pub data Label { place: Place, slot: Slot }

@@ -30,16 +30,30 @@ pub type Refusal =
   | no_readings
   | same_name
   | both_read(Slot)
+  | nothing_to_restore
+  | name_in_use
 
 pub type Run {
   pub readonly positions: Position,
   pub readonly readings: List<Reading> = [],  // in the order that they were logged
   pub readonly filing: Filing = Filing(),
   pub readonly last_correction: Correction? = none,  // unless a reading has been logged since
+  withdrawals: Map<Name, Size> = Map(),
 }
   claim every reading in @readings { @has_slot(reading.slot) }
   claim @filing.labels.size == @readings.size
     and every at, reading in @readings { @filing.labels[at].slot == reading.slot }
+
+  // A name's count is of the withdrawals that still hold readings.
+  claim every label in @filing.labels {
+    if label.place is :withdrawn(step, number) { 1 <= number <= @withdrawals_of(step) }
+  }
+
+  claim every step: Name {
+    every number in 1..=@withdrawals_of(step) {
+      @filing.labels.any(label => label.place == :withdrawn(step, number))
+    }
+  }
 
   // So a correction that could be made is never taken for a repeat.
   claim if @last_correction is some(correction) { not @allows(correction) }
@@ -76,8 +90,7 @@ spec fn steps_begun(labels: [Label]) -> [Name] {
 
   last = labels.last() else return []
   earlier = steps_begun(labels[..labels.size - 1])
-  :under(step) = last.place
-  if earlier.has(step) { earlier } else { earlier + [step] }
+  if last.place is :under(step) and not earlier.has(step) { earlier + [step] } else { earlier }
 }
 
 pub spec fn Run.has_slot(self, slot: Slot) -> Bool {
@@ -199,8 +212,7 @@ pub fn Run.steps(self) -> List<Name> {
   for at, label in @filing.labels {
     invariant begun.keys() == steps_begun(@filing.labels[..at])
 
-    :under(step) = label.place
-    begun.add(step)
+    if label.place is :under(step) { begun.add(step) }
   }
 
   begun.into_list()
