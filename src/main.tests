@@ -334,6 +334,75 @@ test "a withdrawal or a restoration that's refused says why, and records nothing
   })
 }
 
+test "a mistyped step is renamed, checked and withdrawn" with scenarios {
+  scenarios.run(main, autostart: false, () => {
+    expect spinner("start BX-1 --positions 2") == "started BX-1 with 2 positions\n"
+    expect spinner("background BX-1 AF20 0.5 0 -0.5")
+      == "logged BX-1 AF20 background (step incomplete: 0 of 2 positions, background read)\n"
+    expect spinner("log BX-1 AF2O 1 3 3 11")
+      == "logged BX-1 AF2O position 1 (step incomplete: 1 of 2 positions, no background)\n"
+    expect spinner("log BX-1 AF20 2 4 5 12")
+      == "logged BX-1 AF20 position 2 (step incomplete: 1 of 2 positions, background read)\n"
+    expect spinner("status BX-1") == "AF20 needs 1\nAF2O needs 2 background\n"
+    expect spinner("rename BX-1 AF2O AF20") == "renamed BX-1 AF2O to AF20 (step complete)\n"
+    expect spinner("status BX-1") == "AF20 complete, scatter 9.4% 9.4%\n"
+    expect spinner("withdraw BX-1 AF20") == "withdrawn BX-1 AF20\n"
+    expect spinner("status BX-1") == ""
+    expect spinner("readings BX-1") == """
+      step  reading       x  y     z
+      AF20  background  0.5  0  -0.5  withdrawn
+      AF2O  position 1    3  3    11  withdrawn, now AF20
+      AF20  position 2    4  5    12  withdrawn
+
+      """
+  })
+}
+
+test "status shows what each step needs, or how its positions scatter" with scenarios {
+  scenarios.run(main, autostart: false, () => {
+    run_all([
+      "start A --positions 4",
+      "log A NRM 3 99 0 0",
+      "log A AF10 2 1 2 3",
+      "background A NRM 1 0 0",
+      "log A NRM 4 7 0 0",
+      "log A NRM 2 7 0 0",
+      "log A NRM 1 7 0 0",
+      "log A NRM 3 11 0 0 --replace",
+      "background A AF20 0 0 0",
+      "log A AF30 4 0 0 0",
+      "log A AF30 1 0 0 0",
+    ])
+    expect spinner("status A").lines() == [
+      "NRM complete, scatter 14.3% 14.3% 42.9% 14.3%",
+      "AF10 needs 1 3-4 background",
+      "AF20 needs 1-4",
+      "AF30 needs 2-3 background",
+    ]
+    expect run_command("lab status B") == failure(1, "no specimen of that name has been started")
+  })
+}
+
+test "status copes with a moment that's zero, or next to it" with scenarios {
+  with_specimen(() => {
+    run_all(["log A X 1 1e30 0 0", "log A X 2 -1e30 0 0"])
+    expect spinner("status A") == "X needs background\n"
+    _ = spinner("background A X 0 0 0")
+    expect spinner("status A") == "X complete\n"
+    _ = spinner("background A X 0 5e-324 0 --replace")
+    expect spinner("status A") == "X complete, scatter >999.9% >999.9%\n"
+  })
+}
+
+test "status is quick for a holder with a huge number of positions" with scenarios {
+  most = Int.max_value()
+  scenarios.run(main, autostart: false, () => {
+    run_all(["start A --positions {most}", "log A X {most} 1 2 3", "log A Y 2 1 2 3"])
+    expect spinner("status A").lines()
+      == ["X needs 1-{most - 1} background", "Y needs 1 3-{most} background"]
+  })
+}
+
 // Runs a scene in which A's first step lacks only its second position.
 fn with_step_nearly_done(scene: fn()) {
   with_specimen(() => {

@@ -29,6 +29,8 @@ pub type Command =
   | withdraw(specimen: Name, step: Name)
   // undo a step's latest withdrawal
   | restore(specimen: Name, step: Name)
+  // show what each step still needs, or how well its positions agree
+  | status(specimen: Name)
   // list a specimen's raw readings, in the order they were logged
   | readings(specimen: Name)
   // list a specimen's completed steps, with their corrected moments
@@ -61,7 +63,7 @@ spec fn asks_to_log(command: Command, name: Name, event: Event) -> Bool {
     :rename(specimen, from, to) => name == specimen and event == :corrected(:rename(from, to))
     :withdraw(specimen, step) => name == specimen and event == :corrected(:withdraw(step))
     :restore(specimen, step) => name == specimen and event == :corrected(:restore(step))
-    :readings(_) | :steps(_) | :export(_) => false
+    :status(_) | :readings(_) | :steps(_) | :export(_) => false
   }
 }
 
@@ -83,7 +85,7 @@ spec fn logs_reading(
 pub fn run(folder: Path, command: Command) -> Text {
   // Only what the technician asked for is logged, and it's never confirmed unless it was.
   claim before journal.record(_, specimen, event) { asks_to_log(command, specimen, event) }
-  claim if succeeds and command is not :readings(_) | :steps(_) | :export(_) {
+  claim if succeeds and command is not :status(_) | :readings(_) | :steps(_) | :export(_) {
     journal.record returned _
   }
 
@@ -93,6 +95,10 @@ pub fn run(folder: Path, command: Command) -> Text {
   claim never uses Stdout
 
   // A report is made from the whole of that specimen's run.
+  claim if succeeds and command is :status(specimen) {
+    last journal.load(_, specimen) returned loaded and result == reports.status(loaded)
+  }
+
   claim if succeeds and command is :readings(specimen) {
     last journal.load(_, specimen) returned loaded and result == reports.readings(loaded)
   }
@@ -120,6 +126,7 @@ pub fn run(folder: Path, command: Command) -> Text {
     :rename(specimen, from, to) => correct(folder, specimen, :rename(from, to))
     :withdraw(specimen, step) => correct(folder, specimen, :withdraw(step))
     :restore(specimen, step) => correct(folder, specimen, :restore(step))
+    :status(specimen) => reports.status(journal.load(folder, specimen))
     :readings(specimen) => reports.readings(journal.load(folder, specimen))
     :steps(specimen) => reports.steps(journal.load(folder, specimen).completed_steps())
     :export(specimen) => reports.path_csv(journal.load(folder, specimen).completed_steps())

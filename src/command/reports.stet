@@ -3,7 +3,7 @@ import csv
 import printf
 import unicode
 import measurement/filing { Label, Place }
-import measurement/runs { CompletedStep, Name, Reading, Run, Slot }
+import measurement/runs { CompletedStep, Gap, Name, Reading, Run, Slot, Standing }
 
 pub fn slot_name(slot: Slot) -> Text {
   match slot {
@@ -21,6 +21,41 @@ pub fn progress(run: Run, step: Name) -> Text {
   positions_read = slots.count(slot => slot is :position(_))
   background = if slots.has(:background) { "background read" } else { "no background" }
   "step incomplete: {positions_read} of {run.positions} positions, {background}"
+}
+
+// A percentage that's this large would be rounded to more than 999.9.
+const off_scale = 999.95
+
+fn scatter_figure(percent: F64) -> Text {
+  if percent >= off_scale { ">999.9%" } else { "{percent.to_fixed(1)}%" }
+}
+
+fn gap_text(gap: Gap) -> Text {
+  if gap.first == gap.last { "{gap.first}" } else { "{gap.first}-{gap.last}" }
+}
+
+fn standing_text(standing: Standing) -> Text {
+  claim result.starts_with("complete") == (standing is :complete(_))
+
+  match standing {
+    :complete(scatter) if scatter.is_empty() => "complete"
+    :complete(scatter) => "complete, scatter {scatter.map(scatter_figure).join(" ")}"
+    :incomplete(gaps, needs_background) => {
+      var missing = gaps.map(gap_text)
+      if needs_background { missing.push("background") }
+      "needs {missing.join(" ")}"
+    }
+  }
+}
+
+fn status_line(run: Run, step: Name) -> Text { "{step} {standing_text(run.standing(step))}\n" }
+
+pub fn status(run: Run) -> Text {
+  claim result.bytes == run.steps().flat_map(step => status_line(run, step).bytes)
+
+  var text = ""
+  for step in run.steps() { text.add(status_line(run, step)) }
+  text
 }
 
 // Says what has become of a reading since it was logged.

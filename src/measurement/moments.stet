@@ -25,13 +25,12 @@ spec fn mean_minus(values: [F64], background: F64) -> F64 {
   total(values) / F64(values.size) - background
 }
 
-// Returns the mean of the readings, with the background subtracted.
-pub fn corrected(readings: [Raw], background: Raw) -> Vector {
+fn mean(readings: [Raw]) -> Vector {
   require readings.size > 0
 
-  claim identical(result.x, mean_minus(readings.map(reading => reading.x), background.x))
-  claim identical(result.y, mean_minus(readings.map(reading => reading.y), background.y))
-  claim identical(result.z, mean_minus(readings.map(reading => reading.z), background.z))
+  claim identical(result.x, total(readings.map(reading => reading.x)) / F64(readings.size))
+  claim identical(result.y, total(readings.map(reading => reading.y)) / F64(readings.size))
+  claim identical(result.z, total(readings.map(reading => reading.z)) / F64(readings.size))
 
   var sum = Vector { x: 0.0, y: 0.0, z: 0.0 }
   for at, reading in readings {
@@ -42,7 +41,29 @@ pub fn corrected(readings: [Raw], background: Raw) -> Vector {
     sum += reading
   }
 
-  sum / F64(readings.size) - background
+  sum / F64(readings.size)
+}
+
+// Returns the mean of the readings, with the background subtracted.
+pub fn corrected(readings: [Raw], background: Raw) -> Vector {
+  require readings.size > 0
+
+  claim identical(result.x, mean_minus(readings.map(reading => reading.x), background.x))
+  claim identical(result.y, mean_minus(readings.map(reading => reading.y), background.y))
+  claim identical(result.z, mean_minus(readings.map(reading => reading.z), background.z))
+
+  mean(readings) - background
+}
+
+// Returns each reading's distance from their mean, as a percentage of the corrected moment's
+// magnitude. There are no figures if that's zero, and they may be infinite if it's tiny.
+pub fn scatter(readings: [Raw], background: Raw) -> List<F64> {
+  require readings.size > 0
+
+  magnitude = corrected(readings, background).magnitude()
+  if magnitude == 0.0 { return [] }
+  center = mean(readings)
+  readings.map(reading => 100.0 * (reading - center).magnitude() / magnitude)
 }
 
 pub fn Vector.magnitude(self) -> F64 { @x.hypot(@y).hypot(@z) }

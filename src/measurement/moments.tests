@@ -52,3 +52,15 @@ test "the magnitude and direction lead back to the moment" (x: i16, y: i16, z: i
 
   expect (direction * moment.magnitude() - moment).magnitude() < 1e-9
 }
+
+test "scatter is measured from the mean, as a part of the corrected moment" {
+  readings = [raw(4.0, 5.0, 0.0), raw(-2.0, -3.0, 0.0), raw(1.0, 1.0, 0.0)]
+  expect scatter(readings, raw(1.0, 1.0, -20.0)) == [25.0, 25.0, 0.0]
+  expect scatter(readings, raw(1.0, 1.0, 0.0)).is_empty()
+}
+
+test "scatter doesn't depend on the unit, however small" {
+  unit = (2.0).powi(each(-1000, -30, 0, 90))
+  expect scatter([raw(3.0 * unit, 0.0, 0.0), raw(5.0 * unit, 0.0, 0.0)], raw(0.0, 0.0, 0.0))
+    == [25.0, 25.0]
+}

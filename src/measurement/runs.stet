@@ -2,7 +2,7 @@
 // complete.
 pub module
 
-part corrections
+part corrections, standings
 
 import ./filing { Filing, Label, Place }
 import ./moments { Raw, Vector }
