@@ -403,6 +403,23 @@ test "status is quick for a holder with a huge number of positions" with scenari
   })
 }
 
+test "specimens are listed in the order started, with the steps that they have" with scenarios {
+  scenarios.run(main, autostart: false, () => {
+    expect run_command("lab specimens") == failure(3, "there's no journal in that folder")
+    run_all(["start Z --positions 1", "start A --positions 2", "start M --positions 1"])
+    for step in ["NRM", "AF10", "AF20"] { measure(step, 1) }
+    run_all([
+      "log A AF3O 1 1 2 3",
+      "log A AF30 2 1 2 3",
+      "rename A AF3O AF30",
+      "withdraw A AF10",
+      "background Z NRM 1 2 3",
+    ])
+    expect spinner("specimens").lines()
+      == ["Z 0 complete, 1 incomplete", "A 2 complete, 1 incomplete", "M 0 complete, 0 incomplete"]
+  })
+}
+
 // Runs a scene in which A's first step lacks only its second position.
 fn with_step_nearly_done(scene: fn()) {
   with_specimen(() => {

@@ -29,6 +29,8 @@ pub type Command =
   | withdraw(specimen: Name, step: Name)
   // undo a step's latest withdrawal
   | restore(specimen: Name, step: Name)
+  // list the specimens, and count their complete and incomplete steps
+  | specimens
   // show what each step still needs, or how well its positions agree
   | status(specimen: Name)
   // list a specimen's raw readings, in the order they were logged
@@ -63,7 +65,7 @@ spec fn asks_to_log(command: Command, name: Name, event: Event) -> Bool {
     :rename(specimen, from, to) => name == specimen and event == :corrected(:rename(from, to))
     :withdraw(specimen, step) => name == specimen and event == :corrected(:withdraw(step))
     :restore(specimen, step) => name == specimen and event == :corrected(:restore(step))
-    :status(_) | :readings(_) | :steps(_) | :export(_) => false
+    :specimens | :status(_) | :readings(_) | :steps(_) | :export(_) => false
   }
 }
 
@@ -85,14 +87,22 @@ spec fn logs_reading(
 pub fn run(folder: Path, command: Command) -> Text {
   // Only what the technician asked for is logged, and it's never confirmed unless it was.
   claim before journal.record(_, specimen, event) { asks_to_log(command, specimen, event) }
-  claim if succeeds and command is not :status(_) | :readings(_) | :steps(_) | :export(_) {
+  claim if succeeds
+      and command is not :specimens | :status(_) | :readings(_) | :steps(_) | :export(_) {
     journal.record returned _
   }
 
   // Only the journal turns a command down, and only main prints.
-  claim if fails { journal.record failed _ or journal.load failed _ }
+  claim if fails {
+    journal.record failed _ or journal.load failed _ or journal.load_all failed _
+  }
+
   claim never uses Console
   claim never uses Stdout
+
+  claim if succeeds and command is :specimens {
+    last journal.load_all returned loaded and result == reports.specimens(loaded)
+  }
 
   // A report is made from the whole of that specimen's run.
   claim if succeeds and command is :status(specimen) {
@@ -126,6 +136,7 @@ pub fn run(folder: Path, command: Command) -> Text {
     :rename(specimen, from, to) => correct(folder, specimen, :rename(from, to))
     :withdraw(specimen, step) => correct(folder, specimen, :withdraw(step))
     :restore(specimen, step) => correct(folder, specimen, :restore(step))
+    :specimens => reports.specimens(journal.load_all(folder))
     :status(specimen) => reports.status(journal.load(folder, specimen))
     :readings(specimen) => reports.readings(journal.load(folder, specimen))
     :steps(specimen) => reports.steps(journal.load(folder, specimen).completed_steps())

@@ -58,6 +58,17 @@ pub fn status(run: Run) -> Text {
   text
 }
 
+fn specimen_line(specimen: Name, run: Run) -> Text {
+  complete = run.completed_steps().size
+  "{specimen} {complete} complete, {run.steps().size - complete} incomplete\n"
+}
+
+pub fn specimens(found: Map<Name, Run>) -> Text {
+  var text = ""
+  for specimen, run in found { text.add(specimen_line(specimen, run)) }
+  text
+}
+
 // Says what has become of a reading since it was logged.
 fn marks(reading: Reading, place: Place, is_replaced: Bool) -> List<Text> {
   var found = List<Text>()

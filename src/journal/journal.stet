@@ -95,22 +95,46 @@ fn check_intact(audit: Audit) {
   )
 }
 
-// One specimen's run, as far as the journal has been replayed.
+// The specimens whose runs are to be rebuilt. Only their records are checked against the rules.
+type Scope = only(Name) | all
+
+fn Scope.covers(self, specimen: Name) -> Bool {
+  match self {
+    :only(wanted) => specimen == wanted
+    :all => true
+  }
+}
+
+// The runs in a scope, as far as the journal has been replayed.
 type Replay {
-  specimen: Name,
+  scope: Scope,
   audit: Audit,
-  run: Run? = none,
+  runs: Map<Name, Run> = Map(),
   entries: ProofOnly<List<Entry>> = proof_only([]),  // every specimen's, in the journal's order
 }
-  // The run has exactly the specimen's own readings, in order, and its own number of positions.
-  claim identical(events.readings_of(@run), own_readings(@entries, @specimen))
-  claim @audit.seen.records == @entries.size
-  claim (@run is not none) == @entries.any(entry => entry.specimen == @specimen)
-  claim every entry in @entries {
-    if entry.specimen == @specimen and entry.event is :started(positions) {
-      @run?.positions == positions
+  // A run has exactly its specimen's own readings, in order, and its own number of positions.
+  claim every specimen: Name {
+    if @scope.covers(specimen) {
+      identical(events.readings_of(@runs.get(specimen)), own_readings(@entries, specimen))
+        and @runs.has(specimen) == @entries.any(entry => entry.specimen == specimen)
     }
   }
+
+  claim every entry in @entries {
+    if @scope.covers(entry.specimen) and entry.event is :started(positions) {
+      @runs.get(entry.specimen)?.positions == positions
+    }
+  }
+
+  claim @runs.keys() == started(@entries, @scope)
+  claim @audit.seen.records == @entries.size
+
+// The specimens in this scope, in the order that they were started.
+spec fn started(entries: [Entry], scope: Scope) -> [Name] {
+  entries
+    .filter(entry => scope.covers(entry.specimen) and entry.event is :started(_))
+    .map(entry => entry.specimen)
+}
 
 spec fn own_readings(entries: [Entry], specimen: Name) -> [Reading] {
   entries
@@ -121,7 +145,7 @@ spec fn own_readings(entries: [Entry], specimen: Name) -> [Reading] {
 // Replays the next record. Returns false if it makes no sense, which the log reports as damage.
 fn Replay.add(edit self, saved: [u8]) -> Bool {
   spec decoded = bytes.try_decode<Entry>(saved)
-  claim @specimen == old @specimen
+  claim @scope == old @scope
   claim if result {
     decoded is some(entry) and identical(@entries, old @entries + [entry])
   }
@@ -129,13 +153,22 @@ fn Replay.add(edit self, saved: [u8]) -> Bool {
   // Whatever could have been logged is replayed, and nothing else. So a record that damage has
   // doubled can't double a reading, or bring back one that was replaced.
   claim if decoded is some(entry) {
-    result == (entry.specimen != @specimen or events.may_follow(old @run, entry.event))
+    result
+      == (not @scope.covers(entry.specimen)
+        or events.may_follow((old @runs).get(entry.specimen), entry.event))
   }
 
   entry = bytes.try_decode<Entry>(saved) else return false
-  if entry.specimen == @specimen {
-    if not (events.is_new(@run, entry.event) catch _ { false }) { return false }
-    events.apply(edit @run, entry.event) catch _ { return false }
+  if @scope.covers(entry.specimen) {
+    if not (events.is_new(@runs.get(entry.specimen), entry.event) catch _ { false }) {
+      return false
+    }
+
+    if entry.event is :started(positions) {
+      @runs[entry.specimen] = Run(positions)
+    } else {
+      events.apply_to(edit @runs[entry.specimen], entry.event) catch _ { return false }
+    }
   }
 
   @audit.add(saved)
@@ -143,10 +176,10 @@ fn Replay.add(edit self, saved: [u8]) -> Bool {
   true
 }
 
-fn Replay.into_run(take self) -> Run? {
-  claim identical(result, @run)
+fn Replay.into_runs(take self) -> Map<Name, Run> {
+  claim identical(result, @runs)
 
-  @run
+  @runs
 }
 
 // Whether the log has just the records that a seal vouches for, so that none can quietly be lost.
@@ -174,7 +207,7 @@ fn seal(folder: Path, tally: Tally) {
 // Replays the log without changing it. Returns false if either of its files is missing, which
 // opening it mends unless the records were in that one.
 fn read_log(folder: Path, edit replay: Replay) -> Bool {
-  claim replay.specimen == old replay.specimen
+  claim replay.scope == old replay.scope
 
   wal.read(folder, log_name, saved => replay.add(saved)) catch e {
     if e.cause is :missing { return false }
@@ -186,8 +219,8 @@ fn read_log(folder: Path, edit replay: Replay) -> Bool {
 
 // Replays the journal, for a caller that has locked it. It's only changed if it has records that
 // aren't sealed, or lacks a file.
-fn replay_safely(folder: Path, specimen: Name) -> Replay fails Failure {
-  claim if succeeds { result.specimen == specimen and is_safe(result.audit) }
+fn replay_safely(folder: Path, scope: Scope) -> Replay fails Failure {
+  claim if succeeds { result.scope == scope and is_safe(result.audit) }
   claim if succeeds {
     every wal.read failed failure { failure.cause is :missing }
   }
@@ -196,7 +229,7 @@ fn replay_safely(folder: Path, specimen: Name) -> Replay fails Failure {
 
   check_not_emptied(folder)
   sealed = access(() => seals.read(folder))
-  var found = Replay { specimen, audit: Audit(sealed) }
+  var found = Replay { scope, audit: Audit(sealed) }
 
   has_both_files = access(() => read_log(folder, edit found))
   if has_both_files {
@@ -207,7 +240,7 @@ fn replay_safely(folder: Path, specimen: Name) -> Replay fails Failure {
   // An interrupted command has left a record that may not be on disk, and the technician will rely
   // on it once it's been shown. Another sync wouldn't do: if one has failed, later ones succeed
   // without saving what it lost. Opening the log copies it if need be.
-  var recovered = Replay { specimen, audit: Audit(sealed) }
+  var recovered = Replay { scope, audit: Audit(sealed) }
   var log = wal.open_existing(folder, log_name, saved => recovered.add(saved)) catch e {
     if has_both_files and is_archive(sealed, e) { return found }
     fail Failure.unavailable(e.operator_message())
@@ -236,35 +269,54 @@ fn wait_for_disk() {
 
 // Replays the journal, and returns the specimen's run.
 pub fn load(folder: Path, specimen: Name) -> Run fails Failure | Refusal {
-  claim before Replay.into_run(replayed) { is_safe(replayed.audit) }
+  claim before Replay.into_runs(replayed) { is_safe(replayed.audit) }
   claim if succeeds {
     (wal.read returned _ or wal.open_existing returned _)
-      and last Replay.into_run(replayed) returned _
-      and replayed.specimen == specimen
-      and identical(some(result), replayed.run)
+      and last Replay.into_runs(replayed) returned _
+      and replayed.scope == :only(specimen)
+      and identical(some(result), replayed.runs.get(specimen))
       and identical(result.readings, own_readings(replayed.entries, specimen))
   }
 
   claim if fails Refusal(_) {
-    last Replay.into_run(replayed) returned _
+    last Replay.into_runs(replayed) returned _
       and not replayed.entries.any(entry => entry.specimen == specimen)
   }
 
   check_exists(folder)
   _turn = access(() => io.lock("{folder}/"))
-  replay_safely(folder, specimen).into_run() else fail Refusal.not_started
+  var found = replay_safely(folder, :only(specimen)).into_runs()
+  found.swap_remove(specimen) else fail Refusal.not_started
+}
+
+// Replays the journal, and returns every specimen's run, in the order that they were started.
+pub fn load_all(folder: Path) -> Map<Name, Run> fails Failure {
+  claim before Replay.into_runs(replayed) { is_safe(replayed.audit) }
+  claim if succeeds {
+    (wal.read returned _ or wal.open_existing returned _)
+      and last Replay.into_runs(replayed) returned _
+      and identical(result, replayed.runs)
+      and result.keys() == started(replayed.entries, :all)
+      and every specimen, run in result {
+        identical(run.readings, own_readings(replayed.entries, specimen))
+      }
+  }
+
+  check_exists(folder)
+  _turn = access(() => io.lock("{folder}/"))
+  replay_safely(folder, :all).into_runs()
 }
 
 // Logs an event, and returns once it's on disk. Starting a run creates the journal if need be.
 pub fn record(folder: Path, specimen: Name, event: Event) -> Confirmation fails Failure | Refusal {
-  claim before Replay.into_run(replayed) { is_safe(replayed.audit) }
+  claim before Replay.into_runs(replayed) { is_safe(replayed.audit) }
 
   // The event is judged by the specimen's own replayed run, and is saved under its name.
   claim before append(run, entry) {
     identical(entry, Entry { specimen, event })
-      and last Replay.into_run(replayed) returned _
-      and replayed.specimen == specimen
-      and identical(run, replayed.run)
+      and last Replay.into_runs(replayed) returned _
+      and replayed.scope == :only(specimen)
+      and identical(run, replayed.runs.get(specimen))
   }
 
   claim if succeeds {
@@ -276,7 +328,7 @@ pub fn record(folder: Path, specimen: Name, event: Event) -> Confirmation fails 
   // It's sealed once it's on disk, and only confirmed after that.
   claim before seals.write(_, _) { is_synced() }
   claim if succeeds {
-    last Replay.into_run(replayed) returned _
+    last Replay.into_runs(replayed) returned _
       and last seals.write(_, sealed) returned _
       and sealed.records == replayed.audit.seen.records + if result.was_repeat { 0 } else { 1 }
   }
@@ -286,16 +338,19 @@ pub fn record(folder: Path, specimen: Name, event: Event) -> Confirmation fails 
 
   if event is :started(_) { access(() => io.make_folders(folder)) } else { check_exists(folder) }
   _turn = access(() => io.lock("{folder}/"))
-  replay = replay_safely(folder, specimen)
+  replay = replay_safely(folder, :only(specimen))
   earlier = replay.audit.seen
-  var run = replay.into_run()
+  var found = replay.into_runs()
   entry = Entry { specimen, event }
 
   // A `BlockingLog` would be simpler, but only `run_writer` notes the log's length as it closes.
   var log = access(() => wal.open_existing(folder, log_name, _ => true))
   log.disable_checkpoints()
   confirmation = with wal.Wal = edit log {
-    tasks.cancel_when(() => append(run.take(), entry), () => wal.run_writer(_ => false, _ => true))
+    tasks.cancel_when(
+      () => append(found.swap_remove(specimen), entry),
+      () => wal.run_writer(_ => false, _ => true),
+    )
   }
 
   tally = if confirmation.was_repeat { earlier } else { earlier.followed_by(bytes.encode(entry)) }

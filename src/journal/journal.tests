@@ -54,6 +54,7 @@ test "neither a repeat nor a refused reading is logged" {
 
 test "only starting a run creates a journal" {
   expect load("lab", "A") fails :no_journal
+  expect load_all("lab") fails :no_journal
   expect record("lab", "A", :measured(reading(:background, 1.0))) fails :no_journal
   expect not io.exists("lab")
 }
@@ -82,7 +83,24 @@ test "a record that makes no sense is damage, and isn't skipped" {
   ended(log)
 
   expect load("lab", "A") fails :unavailable(_)
+  expect load_all("lab") fails :unavailable(_)
   expect record("lab", "A", :started(2)) fails :unavailable(_)
+}
+
+test "loading every run finds damage that other specimens' commands don't" {
+  event = each(Event.started(2), Event.corrected(:withdraw("NRM")))
+  specimen = each("B", "never-started")
+  _ = record("lab", "A", :started(2))
+  _ = record("lab", "B", :started(2))
+  var log = wal.open_blocking("lab", log_name, _ => true)
+  log.append(bytes.encode(Entry { specimen, event }))
+  log.append(bytes.encode(Entry { specimen, event }))
+  ended(log)
+
+  // The first of these checks records that aren't sealed yet, and A's load then seals them.
+  expect load_all("lab") fails :unavailable(_)
+  expect load("lab", "A").positions == 2
+  expect load_all("lab") fails :unavailable(_)
 }
 
 test "a correction that's doubled is damage, and isn't taken for a repeat" {
@@ -115,6 +133,10 @@ test "a journal from the first release can be read and added to" {
   added = reading(:position(1), 5.0)
   _ = record("lab", "A", :measured(added))
   expect load("lab", "A").readings == old_readings + [added]
+
+  _ = record("lab", "A", :corrected(:rename("NRM", "AF0")))
+  expect load("lab", "A").completed_steps().map(step => step.name) == ["AF0"]
+  expect load_all("lab").keys() == ["A", "B"]
 }
 
 fn make_read_only() {

@@ -11,7 +11,7 @@ pub type Event =
   | corrected(Correction)
 
 // Whether the event would change the run, in a way that a technician may.
-pub spec fn may_follow(run: Run?, event: Event) -> Bool {
+pub spec fn may_follow(run: read Run?, event: Event) -> Bool {
   match event {
     :started(_) => run is none
     :measured(reading) => run is some(begun)
@@ -26,7 +26,7 @@ pub spec fn may_follow(run: Run?, event: Event) -> Bool {
 
 // Whether the run is as the event says: it has that many positions, that reading is the one that
 // counts for its slot, or that correction is the last thing that happened to it.
-pub spec fn is_in_effect(run: Run?, event: Event) -> Bool {
+pub spec fn is_in_effect(run: read Run?, event: Event) -> Bool {
   run is some(begun) and match event {
     :started(positions) => begun.positions == positions
     :measured(reading) | :remeasured(reading) =>
@@ -35,7 +35,7 @@ pub spec fn is_in_effect(run: Run?, event: Event) -> Bool {
   }
 }
 
-pub spec fn readings_of(run: Run?) -> [Reading] {
+pub spec fn readings_of(run: read Run?) -> [Reading] {
   if run is some(begun) { begun.readings } else { [] }
 }
 
@@ -44,7 +44,7 @@ pub spec fn readings_in(event: Event) -> [Reading] {
 }
 
 // Decides whether a technician's event should be logged. Returns false if it's there already.
-pub fn is_new(run: Run?, event: Event) -> Bool fails Refusal {
+pub fn is_new(run: read Run?, event: Event) -> Bool fails Refusal {
   claim succeeds == (may_follow(run, event) or is_in_effect(run, event))
   claim if succeeds {
     result == may_follow(run, event) and result != is_in_effect(run, event)
@@ -79,19 +79,17 @@ pub fn apply(edit run: Run?, event: Event) fails Refusal {
   claim if may_follow(old run, event) { succeeds }
   claim if succeeds { is_in_effect(run, event) }
 
+  if edit run is some(begun) { return apply_to(edit begun, event) }
+  :started(positions) = event else fail Refusal.not_started
+  run = Run(positions)
+}
+
+// Like `apply`, for a run that has been started.
+pub fn apply_to(edit run: Run, event: Event) fails Refusal {
   match event {
-    :started(positions) => {
-      if run is some(begun) { fail Refusal.already_started(begun.positions) }
-      run = Run(positions)
-    }
-    :measured(reading) | :remeasured(reading) => {
-      edit begun = run else fail Refusal.not_started
-      begun.add(reading)
-    }
-    :corrected(correction) => {
-      edit begun = run else fail Refusal.not_started
-      begun.correct(correction)
-    }
+    :started(_) => fail Refusal.already_started(run.positions)
+    :measured(reading) | :remeasured(reading) => run.add(reading)
+    :corrected(correction) => run.correct(correction)
   }
 }
 
