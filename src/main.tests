@@ -1,4 +1,5 @@
 // These tests run the real main on a simulated machine.
+import random
 import server/scenarios {
   CommandResult, DiskFault, check_all_or_nothing, check_concurrent, main_host, power_loss,
   read_file, read_file_bytes, remove_file, run_command, set_disk_fault, write_file, start_command,
@@ -938,7 +939,7 @@ table Specimen | text: Str | positions: Int {
   a1           | "A1"      | 1
 }
 
-type Step = nrm | af10
+type Step = nrm | af10 | af20
 
 // 0 is the empty holder, and neither holder has a third position.
 type Place = Int where 0 <= it <= 3
@@ -962,20 +963,159 @@ fn Attempt.arguments(self) -> Text {
   "lab {command} {@specimen.text} {@step.name} {position} {numbers} {flag}"
 }
 
-fn counted_in(kept: [Attempt], specimen: Specimen, step: Step, place: Int) -> Attempt? {
-  kept.filter(had => had.specimen == specimen and had.step == step and had.place == place).last()
+type Fix = rename(Step, Step) | withdraw(Step) | restore(Step)
+
+type Request = log(Attempt) | fix(Specimen, Fix)
+
+// A reading that the model has accepted.
+data Kept { attempt: Attempt, name: Step, is_replaced: Bool = false, is_withdrawn: Bool = false }
+
+// One specimen's run, from the words of the spec and the ticket.
+data Model {
+  specimen: Specimen,
+  kept: List<Kept> = [],
+  withdrawals: List<(Step, List<Int>)> = [],  // those that haven't been undone, oldest first
+  last_fix: Fix? = none,
+}
+
+fn Model.readings_of(self, step: Step) -> List<Int> {
+  var found = List<Int>()
+  for at, had in @kept {
+    if had.name == step and not had.is_withdrawn { found.push(at) }
+  }
+
+  found
+}
+
+fn Model.counted(self, step: Step, place: Int) -> Int? {
+  @readings_of(step)
+    .first_where(at => @kept[at].attempt.place == place and not @kept[at].is_replaced)
+}
+
+// Returns the exit code.
+fn Model.log(edit self, attempt: Attempt) -> Int {
+  earlier = @counted(attempt.step, attempt.place)
+  if earlier is some(at) and @kept[at].attempt.value == attempt.value { return 0 }
+  if attempt.place > @specimen.positions or attempt.replace != (earlier is not none) { return 1 }
+  if earlier is some(at) { @kept[at].is_replaced = true }
+  @kept.push(Kept { attempt, name: attempt.step })
+  @last_fix = none
+  0
+}
+
+// Returns false if it's refused.
+fn Model.make(edit self, fix: Fix) -> Bool {
+  match fix {
+    :rename(from, to) => {
+      moved = @readings_of(from)
+      if moved.is_empty() or from == to { return false }
+      if moved.any(at => @counted(to, @kept[at].attempt.place) is not none) { return false }
+      for at in moved { @kept[at].name = to }
+    }
+    :withdraw(step) => {
+      moved = @readings_of(step)
+      if moved.is_empty() { return false }
+      for at in moved { @kept[at].is_withdrawn = true }
+      @withdrawals.push((step, moved))
+    }
+    :restore(step) => {
+      latest = @withdrawals.find_last_where(((name, _)) => name == step) else return false
+      if not @readings_of(step).is_empty() { return false }
+      for at in @withdrawals.remove(latest).1 { @kept[at].is_withdrawn = false }
+    }
+  }
+
+  @last_fix = fix
+  true
+}
+
+fn Model.missing_positions(self, step: Step) -> List<Int> {
+  [1, 2][..@specimen.positions].filter(place => @counted(step, place) is none)
+}
+
+fn Model.progress(self, step: Step) -> Text {
+  if @moment(step) is not none { return "step complete" }
+  count = @specimen.positions - @missing_positions(step).size
+  background = if @counted(step, 0) is none { "no background" } else { "background read" }
+  "step incomplete: {count} of {@specimen.positions} positions, {background}"
 }
 
 // The spec's rule in whole numbers. Dividing by 1 or 2 is exact.
-fn expected_moment(kept: [Attempt], specimen: Specimen, step: Step) -> Text? {
-  background = try counted_in(kept, specimen, step, 0)
-  var sums = background.components().map(n => -n * specimen.positions)
-  for place in 1..=specimen.positions {
-    reading = try counted_in(kept, specimen, step, place)
-    for axis, n in reading.components() { sums[axis] += n }
+fn Model.moment(self, step: Step) -> List<F64>? {
+  var sums = @kept[try @counted(step, 0)].attempt.components().map(n => -n * @specimen.positions)
+  for place in 1..=@specimen.positions {
+    for axis, n in @kept[try @counted(step, place)].attempt.components() { sums[axis] += n }
   }
 
-  sums.map(sum => "{F64(sum) / F64(specimen.positions)}").join(",")
+  sums.map(sum => F64(sum) / F64(@specimen.positions))
+}
+
+fn Model.status_line(self, step: Step) -> Text {
+  moment = @moment(step) else {
+    positions = @missing_positions(step).map(place => "{place}").join("-")
+    background = if @counted(step, 0) is none { "background" } else { "" }
+    return "{step.name} needs {positions} {background}".words().list().join(" ")
+  }
+
+  magnitude = moment.sum(part => part * part).sqrt()
+  if magnitude == 0.0 { return "{step.name} complete" }
+
+  // The first and the last position are as far from their mean as each other, and the components
+  // of a reading change by 1, -1 and 3 with its value.
+  values = [1, @specimen.positions].map(
+    place => Int(@kept[@counted(step, place) else panic("it's complete")].attempt.value)
+  )
+  distance = F64((values[0] - values[1]).abs()) / 2.0 * (11.0).sqrt()
+  rounded = (100.0 * distance / magnitude).to_fixed(1)
+  figure = if rounded.size > "999.9".size { " >999.9%" } else { " {rounded}%" }
+  "{step.name} complete, scatter{figure.repeat(@specimen.positions)}"
+}
+
+fn Model.steps(self) -> List<Step> {
+  var steps = List<Step>()
+  for had in @kept {
+    if not had.is_withdrawn { steps.push_unique(had.name) }
+  }
+
+  steps
+}
+
+fn Model.path(self) -> List<Text> {
+  @steps().filter_map(step => "{step.name},{(try @moment(step)).map(part => "{part}").join(",")}")
+}
+
+fn Model.summary_line(self) -> Text {
+  complete = @path().size
+  "{@specimen.text} {complete} complete, {@steps().size - complete} incomplete\n"
+}
+
+fn Kept.row(self) -> Text {
+  slot = if @attempt.place == 0 { "background" } else { "position {@attempt.place}" }
+  var marks = List<Text>()
+  if @is_replaced { marks.push("replaced") }
+  if @is_withdrawn { marks.push("withdrawn") }
+  if @name != @attempt.step { marks.push("now {@name.name}") }
+  numbers = @attempt.components().map(n => "{n}").join(" ")
+  "{@attempt.step.name} {slot} {numbers} {marks.join(", ")}".trim()
+}
+
+fn expect_fix(edit model: Model, fix: Fix) {
+  is_repeat = model.last_fix == fix
+  is_accepted = is_repeat or model.make(fix)
+  name = model.specimen.text
+  (arguments, line) = match fix {
+    :rename(from, to) => (
+      "rename {name} {from.name} {to.name}",
+      "renamed {name} {from.name} to {to.name} ({model.progress(to)})",
+    )
+    :withdraw(step) => ("withdraw {name} {step.name}", "withdrawn {name} {step.name}")
+    :restore(step) =>
+      ("restore {name} {step.name}", "restored {name} {step.name} ({model.progress(step)})")
+  }
+
+  outcome = run_command("lab {arguments}")
+  printed = if is_repeat { "already {line}\n" } else if is_accepted { "{line}\n" } else { "" }
+  expect (outcome.exit_code, outcome.stdout) == (if is_accepted { 0 } else { 1 }, printed)
 }
 
 // Rewrites a row of `steps` as the export has it. The model's moments need under five digits.
@@ -985,45 +1125,72 @@ fn listed_step(line: Str) -> Text {
   "{cells[0]},{numbers.join(",")}"
 }
 
-test "matches a simple model" (attempts: List<Attempt>) with scenarios {
+fn expect_reports(models: [Model]) {
+  for model in models {
+    name = model.specimen.text
+    expect spinner("readings {name}").lines()[1..].map(line => line.words().list().join(" "))
+      == model.kept.map(had => had.row())
+    expect spinner("export {name}").lines()[1..].map(line => line.split(',').list()[..4].join(","))
+      == model.path()
+    expect spinner("steps {name}").lines()[1..].map(listed_step) == model.path()
+    expect spinner("status {name}")
+      == model.steps().map(step => "{model.status_line(step)}\n").join("")
+  }
+
+  expect spinner("specimens") == models.map(model => model.summary_line()).join("")
+}
+
+fn expect_like_model(requests: [Request]) {
   with_specimen(() => {
     _ = spinner("start A1 --positions 1")
-    var kept = List<Attempt>()
-    for attempt in attempts {
-      if attempt.follows_torn_write { tear_write() }
-      earlier = counted_in(kept, attempt.specimen, attempt.step, attempt.place)
-      is_repeat = earlier?.value == attempt.value
-      is_new = not is_repeat
-        and attempt.place <= attempt.specimen.positions
-        and attempt.replace == (earlier is not none)
-      expect run_command(attempt.arguments()).exit_code == if is_new or is_repeat { 0 } else { 1 }
-      if is_new { kept.push(attempt) }
+    var models = Specimen.all.map(specimen => Model { specimen })
+    for at, request in requests {
+      match request {
+        :log(attempt) => {
+          if attempt.follows_torn_write { tear_write() }
+          expect run_command(attempt.arguments()).exit_code
+            == models[Int(attempt.specimen)].log(attempt)
+        }
+        :fix(specimen, fix) => expect_fix(edit models[Int(specimen)], fix)
+      }
+
+      if at % 20 == 19 { expect_reports(models) }
     }
 
     power_loss()
-    for specimen in Specimen.all {
-      own = kept.filter(attempt => attempt.specimen == specimen)
-      var readings = List<Text>(), steps = List<Step>()
-      for at, attempt in own {
-        slot = if attempt.place == 0 { "background" } else { "position {attempt.place}" }
-        numbers = attempt.components().map(n => "{n}").join(" ")
-        was_replaced = counted_in(own[at + 1..], specimen, attempt.step, attempt.place) is not none
-        readings.push(
-          "{attempt.step.name} {slot} {numbers}{if was_replaced { " replaced" } else { "" }}"
-        )
-        steps.push_unique(attempt.step)
-      }
-
-      expect spinner("readings {specimen.text}")
-          .lines()[1..]
-          .map(line => line.words().list().join(" "))
-        == readings
-      path = steps.filter_map(step => "{step.name},{try expected_moment(kept, specimen, step)}")
-      expect spinner("export {specimen.text}")
-          .lines()[1..]
-          .map(line => line.split(',').list()[..4].join(","))
-        == path
-      expect spinner("steps {specimen.text}").lines()[1..].map(listed_step) == path
-    }
+    expect_reports(models)
   })
+}
+
+test "matches a simple model" (attempts: List<Attempt>) with scenarios {
+  expect_like_model(attempts.map(attempt => Request.log(attempt)))
+}
+
+test "matches a simple model, with corrections" (requests: List<Request>) with scenarios {
+  expect_like_model(requests)
+}
+
+fn likely_request(edit rng: random.Rng) -> Request {
+  specimen = if rng.below(4) == 0 { Specimen.a1 } else { Specimen.a }
+  step = Step.all[rng.below(3)]
+  match rng.below(12) {
+    0 | 1 => :fix(specimen, :rename(step, Step.all[rng.below(3)]))
+    2 | 3 => :fix(specimen, :withdraw(step))
+    4..=6 => :fix(specimen, :restore(step))
+    else => :log(Attempt {
+      specimen,
+      step,
+      place: rng.below(3),
+      value: i8(rng.below(5) - 2),
+      replace: rng.below(4) == 0,
+      follows_torn_write: false,
+    })
+  }
+}
+
+// Generated lists are mostly too short to correct a correction.
+test "matches a simple model over a long run" with scenarios {
+  var rng = random.new(each(0..20)), requests = List<Request>()
+  for _ in 0..200 { requests.push(likely_request(edit rng)) }
+  expect_like_model(requests)
 }
