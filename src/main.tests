@@ -593,6 +593,73 @@ test "two commands that both find an interrupted one take turns" with scenarios 
   })
 }
 
+// Runs a scene in which the last reading of NRM was logged under NRN, and AF10 has been withdrawn.
+fn with_slips(scene: fn()) {
+  with_step_nearly_done(() => {
+    run_all(["background A AF10 1 2 3", "withdraw A AF10", "log A NRN 2 4 6 8"])
+    scene()
+  })
+}
+
+// Corrections to make in that scene.
+const corrections: List<Text> = ["rename A NRN NRM", "withdraw A NRM", "restore A AF10"]
+
+const corrected_state: List<Text> = ["lab readings A", "lab status A"]
+
+test "whatever fails, a correction is made wholly or not at all" with scenarios {
+  correction = each(corrections)
+  with_slips(() => {
+    check_all_or_nothing("lab {correction}", reads: corrected_state, ignored_files: [
+      "lab/readings.end",
+    ])
+  })
+}
+
+test "a correction that's rerun after any crash is made once, and lasts" with scenarios {
+  at = each(0..3)
+  line = [
+    "renamed A NRN to NRM (step complete)\n",
+    "withdrawn A NRM\n",
+    "restored A AF10 (step incomplete: 0 of 2 positions, background read)\n",
+  ][at]
+  with_slips(() => {
+    before = spinner("status A")
+    outcome = simulate(() => run_command("lab {corrections[at]}"))
+    was_made = spinner("status A") != before
+    if outcome.exit_code == 0 { expect was_made }
+
+    power_loss()
+    expect spinner(corrections[at]) == if was_made { "already {line}" } else { line }
+    power_loss()
+    expect spinner(corrections[at]) == "already {line}"
+  })
+}
+
+test "a correction and another command at once take turns" with scenarios {
+  (correction, other) = each(
+    ("rename A NRN NRM", "log A NRM 2 5 5 5"),
+    ("rename A NRN NRM", "withdraw A NRM"),
+    ("withdraw A NRM", "withdraw A NRM"),
+    ("withdraw A NRM", "specimens"),
+    ("restore A AF10", "rename A NRN AF10"),
+  )
+  with_slips(() => check_concurrent("lab {correction}", "lab {other}", reads: corrected_state))
+}
+
+test "a correction that the log has lost is damage" with scenarios {
+  correction = each(corrections)
+  with_slips(() => {
+    older = log_contents()
+    _ = spinner(correction)
+    for at, file in log_paths { write_file(file, older[at]) }
+    remove_file("lab/readings.end")
+    for command in ["status A", "specimens", "export A", correction] {
+      outcome = run_command("lab {command}")
+      expect (outcome.exit_code, outcome.stdout) == (3, "")
+    }
+  })
+}
+
 const log_paths: List<Text> = ["lab/readings.0", "lab/readings.1"]
 
 // A missing file counts as empty, since opening the log creates it.

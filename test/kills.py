@@ -44,12 +44,26 @@ def measure(specimen):
             path.append((step, [total / POSITIONS - part for total, part in zip(sums, background)]))
 
         log_despite_kill(rng, ["background", specimen, step, *map(repr, background)])
-        readings.append(([step, "background"], background))
+        readings.append(([step, "background"], background, []))
         for position, moment in enumerate(moments, 1):
-            log_despite_kill(rng, ["log", specimen, step, str(position), *map(repr, moment)])
-            readings.append(([step, "position", str(position)], moment))
+            name = f"{step}x" if level % 4 == 1 and position > 4 else step  # a slip
+            log_despite_kill(rng, ["log", specimen, name, str(position), *map(repr, moment)])
+            marks = [] if name == step else ["now", step]
+            readings.append(([name, "position", str(position)], moment, marks))
+
+        if level % 4 == 1:
+            log_despite_kill(rng, ["rename", specimen, f"{step}x", step])
+        if level % 4 == 2:
+            log_despite_kill(rng, ["withdraw", specimen, "AF0"])
+            log_despite_kill(rng, ["restore", specimen, "AF0"])
 
     return readings, path
+
+
+def parse_reading(line):
+    words = line.split()
+    x = 2 if words[1] == "background" else 3
+    return words[:x], list(map(float, words[x : x + 3])), words[x + 3 :]
 
 
 specimens = ["A", "B", "C", "D"]
@@ -57,11 +71,14 @@ with ThreadPoolExecutor(len(specimens)) as pool:
     runs = list(pool.map(measure, specimens))
 
 for specimen, (readings, path) in zip(specimens, runs):
-    rows = [line.split() for line in spinner("readings", specimen)[1:]]
-    assert [(row[:-3], list(map(float, row[-3:]))) for row in rows] == readings, specimen
+    assert [parse_reading(line) for line in spinner("readings", specimen)[1:]] == readings, specimen
+    rows = [line.split() for line in spinner("status", specimen)]
+    assert [row[0] for row in rows if row[1] == "complete,"] == [step for step, _ in path], specimen
     rows = [line.split(",") for line in spinner("export", specimen)[1:]]
     assert [(row[0], list(map(float, row[1:4]))) for row in rows] == path, specimen
     rows = [line.split() for line in spinner("steps", specimen)[1:]]
     assert [row[:4] for row in rows] == [
         [step, *(f"{part:.4e}" for part in moment)] for step, moment in path
     ], specimen
+
+assert sorted(spinner("specimens")) == [f"{name} 17 complete, 3 incomplete" for name in specimens]
