@@ -19,6 +19,16 @@ pub data Label { place: Place, slot: Slot }
 // The readings in one place.
 data Group { members: List<Size> = [], newest: Map<Slot, Size> = Map() }
 
+fn Group.join(edit self, other: Group) {
+  claim @members == old @members + other.members
+  claim every slot: Slot {
+    @newest.get(slot) == (other.newest.get(slot) else (old @newest).get(slot))
+  }
+
+  @members.extend(other.members)
+  for slot, at in other.newest { @newest[slot] = at }
+}
+
 pub type Filing {
   pub readonly labels: List<Label> = [],  // one for each reading
   groups: Map<Place, Group> = Map(),
@@ -103,9 +113,14 @@ pub fn Filing.move(edit self, from: Place, to: Place) {
   }
 
   moved = @groups.swap_remove(from) else return
-  for at in moved.members { @labels[at].place = to }
+  for done, member in moved.members {
+    invariant @labels.size == old @labels.size and every at, label in old @labels {
+      @labels[at]
+        == if moved.members[..done].has(at) { Label { ..label, place: to } } else { label }
+    }
 
-  edit joined = @groups.get_or_insert(to, Group {})
-  joined.members.extend(moved.members)
-  for slot, at in moved.newest { joined.newest[slot] = at }
+    @labels[member].place = to
+  }
+
+  @groups.get_or_insert(to, Group {}).join(moved)
 }
