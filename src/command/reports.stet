@@ -64,6 +64,9 @@ fn specimen_line(specimen: Name, run: Run) -> Text {
 }
 
 pub fn specimens(found: Map<Name, Run>) -> Text {
+  claim result.bytes
+    == found.entry_list().flat_map(entry => specimen_line(entry.key, entry.value).bytes)
+
   var text = ""
   for specimen, run in found { text.add(specimen_line(specimen, run)) }
   text

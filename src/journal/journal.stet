@@ -158,6 +158,16 @@ fn Replay.add(edit self, saved: [u8]) -> Bool {
         or events.may_follow((old @runs).get(entry.specimen), entry.event))
   }
 
+  // A record has its effect on its own specimen's run, and on no other.
+  claim if result and decoded is some(entry) and @scope.covers(entry.specimen) {
+    @runs.get(entry.specimen) is some(run)
+      and events.is_filed((old @runs).get(entry.specimen), entry.event, run)
+  }
+
+  claim every other: Name {
+    decoded?.specimen == other or identical(@runs.get(other), (old @runs).get(other))
+  }
+
   entry = bytes.try_decode<Entry>(saved) else return false
   if @scope.covers(entry.specimen) {
     if not (events.is_new(@runs.get(entry.specimen), entry.event) catch _ { false }) {
@@ -388,6 +398,13 @@ fn append(take run: Run?, entry: Entry) -> Confirmation fails Failure | Refusal 
   }
 
   claim if succeeds and run is some(before) { result.run.positions == before.positions }
+  claim if succeeds {
+    if result.was_repeat {
+      identical(some(result.run), run)
+    } else {
+      events.is_filed(run, entry.event, result.run)
+    }
+  }
 
   is_new = events.is_new(run, entry.event)
   if is_new {

@@ -4,6 +4,13 @@ part of runs
 
 pub type Correction = rename(from: Name, to: Name) | withdraw(step: Name) | restore(step: Name)
 
+spec fn Correction.names(self, step: Name) -> Bool {
+  match self {
+    :rename(from, to) => step == from or step == to
+    :withdraw(named) | :restore(named) => step == named
+  }
+}
+
 // Returns how many of this name's withdrawals haven't been undone.
 fn Run.withdrawals_of(self, step: Name) -> Size { @withdrawals.get(step) else 0 }
 
@@ -90,6 +97,15 @@ pub fn Run.correct(edit self, correction: Correction) fails Refusal {
     }
   }
 
+  // A step that the correction doesn't name is left as it was, and a withdrawn one has nothing.
+  claim every step: Name {
+    correction.names(step) or every slot: Slot {
+      identical(@latest(step, slot), (old self).latest(step, slot))
+    }
+  }
+
+  claim if succeeds and correction is :rename(step, _) | :withdraw(step) { not @has_readings(step) }
+
   @check_correction(correction)
   match correction {
     :rename(from, to) => @filing.move(:under(from), :under(to))
@@ -106,4 +122,14 @@ pub fn Run.correct(edit self, correction: Correction) fails Refusal {
   }
 
   @last_correction = correction
+}
+
+// Any step can be withdrawn, and restoring it then puts every reading back where it was.
+pub fn restoring_undoes_withdrawing(run: Run, step: Name) -> Bool {
+  claim result == run.has_readings(step)
+
+  var corrected = copy run
+  corrected.correct(:withdraw(step)) catch _ { return false }
+  corrected.correct(:restore(step)) catch _ { return false }
+  corrected.filing.labels == run.filing.labels
 }

@@ -2,6 +2,7 @@
 // events in order.
 pub module
 
+import ./filing { Label }
 import ./runs { Correction, Position, Reading, Refusal, Run }
 
 pub type Event =
@@ -43,6 +44,18 @@ pub spec fn readings_in(event: Event) -> [Reading] {
   if event is :measured(reading) | :remeasured(reading) { [reading] } else { [] }
 }
 
+// Whether the event has left each reading filed where it should. Only a correction moves one.
+pub spec fn is_filed(earlier: read Run?, event: Event, run: Run) -> Bool {
+  match event {
+    :started(_) => run.filing.labels.is_empty() and run.last_correction is none
+    :measured(reading) | :remeasured(reading) => earlier is some(begun)
+      and run.filing.labels
+        == begun.filing.labels + [Label { place: :under(reading.step), slot: reading.slot }]
+      and run.last_correction is none
+    :corrected(correction) => earlier is some(begun) and run.is_corrected(begun, correction)
+  }
+}
+
 // Decides whether a technician's event should be logged. Returns false if it's there already.
 pub fn is_new(run: read Run?, event: Event) -> Bool fails Refusal {
   claim succeeds == (may_follow(run, event) or is_in_effect(run, event))
@@ -78,6 +91,7 @@ pub fn apply(edit run: Run?, event: Event) fails Refusal {
   claim if old run is some(before) { run is some(now) and now.positions == before.positions }
   claim if may_follow(old run, event) { succeeds }
   claim if succeeds { is_in_effect(run, event) }
+  claim if succeeds { run is some(now) and is_filed(old run, event, now) }
 
   if edit run is some(begun) { return apply_to(edit begun, event) }
   :started(positions) = event else fail Refusal.not_started

@@ -39,6 +39,12 @@ fn find_gaps(present: [Position], positions: Position) -> List<Gap> {
 
 pub fn Run.standing(self, step: Name) -> Standing {
   claim (result is :complete(_)) == @is_complete(step)
+  claim if result is :complete(scatter) {
+    @position_moments(step) is some(found)
+      and @latest(step, :background) is some(holder)
+      and identical(scatter, moments.scatter(found, holder))
+  }
+
   claim if result is :incomplete(gaps, needs_background) {
     needs_background == not @was_read(step, :background)
       and are_apart(gaps)
@@ -56,4 +62,10 @@ pub fn Run.standing(self, step: Name) -> Standing {
   present = @filing.slots_in(:under(step))
     .filter_map(slot => if slot is :position(position) { position } else { none })
   :incomplete(find_gaps(present.sorted(), @positions), background is none)
+}
+
+// `status` shows the first of these lists, and `export` the second.
+pub proof fn complete_exactly_if_exported(run: Run, name: Name) {
+  claim (run.steps().has(name) and run.standing(name) is :complete(_))
+    == run.completed_steps().any(step => step.name == name)
 }
