@@ -17,6 +17,8 @@ The first argument is the journal's folder, which `start` creates. One journal h
     logged BX-1 NRM position 1 (step incomplete: 1 of 2 positions, background read)
     $ spinner lab log BX-1 NRM 2 4 5 12
     logged BX-1 NRM position 2 (step complete)
+    $ spinner lab status BX-1
+    NRM complete, scatter 9.4% 9.4%
     $ spinner lab steps BX-1
     step           x           y           z   magnitude
     NRM   3.0000e+00  4.0000e+00  1.2000e+01  1.3000e+01
@@ -29,61 +31,95 @@ The first argument is the journal's folder, which `start` creates. One journal h
 | `start SPECIMEN --positions N` | Begins a specimen's run |
 | `log SPECIMEN STEP POSITION X Y Z` | Logs a reading in one holder position, from 1 to N |
 | `background SPECIMEN STEP X Y Z` | Logs the step's reading of the empty holder |
+| `rename SPECIMEN OLD NEW` | Moves a step's readings to another name, joining any that it has |
+| `withdraw SPECIMEN STEP` | Sets a step's readings aside, so that only `readings` shows them |
+| `restore SPECIMEN STEP` | Undoes that name's latest withdrawal that hasn't been undone |
+| `specimens` | Lists the specimens, and counts their complete and incomplete steps |
+| `status SPECIMEN` | Shows what each step still needs, or how well its positions agree |
 | `readings SPECIMEN` | Lists the raw readings, in the order they were logged |
 | `steps SPECIMEN` | Lists the completed steps with their corrected moments |
 | `export SPECIMEN` | Prints the demagnetization path as unrounded CSV |
 
-A reading is on disk by the time that it's confirmed. **After a crash,** run the last command again:
-it's never logged twice. `readings` shows how far you got, and whatever it shows is on disk too. To
-make sure of that, the first command after an interrupted one has to write to the journal, and may
-need room for a copy of it.
+**Before you demagnetize further,** run `status`. An incomplete step has a line such as
+`AF10 needs 1 3-4 background`. A complete one has a figure for each position: that reading's
+distance from the mean of the positions, as a percentage of the corrected moment's magnitude. One
+that stands out may have been seated wrongly. Above 999.9 it prints as `>999.9%`, and a zero moment
+has none.
+
+A reading or a correction is on disk by the time that it's confirmed. **After a crash,** run the
+last command again: it's never logged twice. `readings` shows how far you got, and whatever it shows
+is on disk too. To make sure of that, the first command after an interrupted one has to write to the
+journal, and may need room for a copy of it.
 
 **To correct a reading,** add `--replace` to `log` or `background`. The old one stays in the
 journal, but no longer counts.
+
+**To correct a step,** use `rename`, `withdraw` or `restore`. `readings` still shows each reading as
+it was logged, marked `replaced`, `withdrawn` or `now NAME` where those apply. A rename is refused
+if both steps have a background or the same position, and a restoration if the name has readings
+now. Once a journal has a correction, a build from before there were corrections refuses it as
+damaged.
 
 The exit code is 1 if a command is refused, 2 for a mistake in the command line, 3 if the journal is
 missing, damaged or can't be written, and 4 if the command worked but its output was lost.
 
 To back up a journal, copy its whole folder while no command is running, and restore it into an
 empty one. Its readings are private to the account that created it. Each command replays the whole
-journal, which takes about half a second for a million readings.
+journal, which takes under a second for a million readings.
 
 The file readings.seal has the number of records that are known to be on disk, and one checksum of
 them all. A journal that doesn't begin with exactly those records is refused as damaged. If
 that happens, keep its files as they are, and restore a backup.
 
 ## What's proved
-**Steps.** For any raw readings that a specimen has:
+**Steps.** A step has the readings that are now under its name, and none that are withdrawn. For any
+readings and corrections:
 - The completed steps are exactly those with a reading in every position and a background. Each
-  appears once, in the order that they were begun.
+  appears once, in the order of the earliest reading that it has.
 - A step's moment is the mean of its own latest reading in each position, minus its own latest
   background, component by component, in 64-bit floating point.
+- `status` finds a step complete exactly when it's among those exported. For any other step, it
+  finds exactly the missing positions, as the fewest ranges in rising order, and whether the
+  background is.
+
+**Corrections.**
+- A rename is accepted exactly when the old name has readings, the new name differs, and the two
+  share neither a position nor a background. A withdrawal is accepted exactly when the step has
+  readings, and a restoration when the name has a withdrawal left to undo and no readings. The
+  specimen's last record is confirmed again if it's this very correction. Anything else is refused.
+- Each moves all the readings of that step, or of its latest withdrawal, and no others. The raw
+  readings stay unchanged and in order, none takes another's place, and a replaced one stays so.
+- Restoring a step just after withdrawing it puts every reading back where it was.
 
 **Logging.** Once the command line has been read, and the journal opened:
-- Only the reading that you gave is written, at most once, and under the specimen that you named.
-- It's accepted exactly when the specimen is started, the holder has that position, and either
-  nothing has been read there yet or, with `--replace`, something different has. If it's already the
-  reading that counts, it's confirmed and not written again. Anything else is refused, and not
-  written. A failing disk can stop any command, though.
-- It's confirmed only after the log has said that everything written is on disk, and the seal has
-  been written with a count that includes it.
+- Only the reading or correction that you gave is written, as at most one record, and under the
+  specimen that you named. One that's refused or is a repeat isn't written.
+- A reading is accepted exactly when the specimen is started, the holder has that position, and
+  either the step has nothing there yet or, with `--replace`, has something different. If it's
+  already the reading that counts, it's confirmed as a repeat. Anything else is refused. A failing
+  disk can stop any command, though.
+- Either is confirmed only after the log has said that everything written is on disk, and the seal
+  has been written with a count that includes it.
 
 **Replay.** For any records that the log hands over:
 - A specimen gets exactly the readings that bear its name, unchanged and in order, and its own
-  number of positions. A record decodes to exactly what was encoded.
+  number of positions. Each correction is made to its own specimen, and no other. A record decodes
+  to exactly what was encoded.
 - Whatever a command could have logged is accepted. A record that can't be decoded is rejected, and
-  so is one of this specimen's that no command could have logged at that point.
+  so is one of this specimen's that no command could have logged at that point. For `specimens`,
+  that goes for every specimen's.
 - If the log reports a failure as it's read, nothing is listed or exported. The exception is a
   missing file, if the log can be opened without it.
 - Nothing is listed, exported or refused for what's in the journal until its records have passed the
   check against the seal, and any further ones have been synced and sealed. A read-only journal with
   no seal is read as it is.
 
-**Reports.** `steps` and `export` have one row for each completed step, and `readings` one for each
-raw reading, in order and with no others. A reading is taken to be replaced exactly when a later
-one fills the same position or background of its step. The check behind a confirmation's "step
-complete" passes exactly when the step is. A command that fails prints no report, and doesn't exit
-with 0.
+**Reports.** `steps` and `export` have one row for each completed step, `status` one for each step,
+`specimens` one for each specimen as they were started, and `readings` one for each raw reading, in
+order and with no others. A reading is taken to be replaced exactly when a later one fills the same
+position or background of the step that it's in, or was withdrawn with. The check behind a
+confirmation's "step complete" passes exactly when the step is. A command that fails prints no
+report, and doesn't exit with 0.
 
 The proofs stop at the write-ahead log and its files on one side, and at the text of each row on the
 other. They assume the claims of Stet's libraries.
@@ -91,13 +127,15 @@ other. They assume the claims of Stet's libraries.
 ## What's only tested
 - The log keeps confirmed readings through kills, power cuts and disk failures, even while it's
   being copied to its other file. So it does for any reading that has been shown.
+- A confirmed correction survives kills, power cuts and disk failures, and an interrupted one is
+  made wholly or not at all.
 - Every record in the log reaches replay in order, and one that replay rejects is reported as
   damage. Journals from the first release can still be read.
 - Commands that run at the same time take turns.
 - A damaged, shortened or emptied journal is refused and left as it is, in whichever file its log
   is. The check against the seal also refuses an older copy of the log, or one in another order.
 - Reading the command line, the words and numbers in each row and message, the layout of the tables,
-  and the magnitude and angles.
+  the marks in `readings`, the counts in `specimens`, and the magnitude, angles and scatter figures.
 
 Names, positions and the range of each number are checked at run time, as they come in from the
 command line or the journal.
