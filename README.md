@@ -57,8 +57,7 @@ journal, but no longer counts.
 **To correct a step,** use `rename`, `withdraw` or `restore`. `readings` still shows each reading as
 it was logged, marked `replaced`, `withdrawn` or `now NAME` where those apply. A rename is refused
 if both steps have a background or the same position, and a restoration if the name has readings
-now. Once a journal has a correction, a build from before there were corrections refuses it as
-damaged.
+now. Once a journal has a correction, a build from before there were corrections can't open it.
 
 The exit code is 1 if a command is refused, 2 for a mistake in the command line, 3 if the journal is
 missing, damaged or can't be written, and 4 if the command worked but its output was lost.
