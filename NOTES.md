@@ -1,7 +1,7 @@
 # Notes
 
 ## Open questions
-- **Is a scatter of 999.94% "above 999.9"?** Here the figure is rounded first, so it prints as `999.9%`, and `>999.9%` begins at 999.95.
+- **Should `next` with the very same values twice in a row be one reading or two?** The ticket's words make it two. But a command is run again after a crash, and that would double the reading, and could complete a step with a position that was never read (rules 1 and 2). So here it's one, and a position that really has the same three values as the one just before needs its number typed.
 
 ## Rules that must always hold
 1. A reading that was confirmed or shown to me is never lost, changed, doubled or reordered, whatever crashes. One that was refused is never kept.
@@ -13,6 +13,8 @@
 7. No correction loses, changes or reorders a raw reading, or puts one in another's place. A withdrawn reading counts toward nothing.
 8. A confirmed correction survives any crash, and an interrupted one happens wholly or not at all.
 9. `status` calls a step complete exactly when it's exported.
+10. `next` never overwrites a reading, and never goes past the holder's last position.
+11. A reading logged with `next` counts toward its step exactly as one logged by number does.
 
 ## Other rules
 - A step that a crash interrupted stays incomplete until its missing readings are logged, and then it counts.
@@ -26,13 +28,15 @@
 - A specimen's or a step's name is any one word without control characters, and case matters. A step's name isn't interpreted, so a step's place in the path is that of the earliest logged reading that it has.
 - A step's readings may come in any order, even between another step's.
 - Logging the same values again for a position or a background succeeds and adds nothing. Different values are refused without `--replace`, and `--replace` is refused if there's nothing to replace.
+- In `log`, `next` stands for the lowest position that the step needs, and never for the background. It's refused if the step needs no position. With `--replace` it's a mistake in the command line, as is any other word for a position.
+- `next` is a repeat only if the last thing recorded for its specimen is what this same command would have logged: these values, in the position that the step then needed first. It then records nothing, and confirms that position as `already logged`, even if the step now has every position. The journal doesn't say whether a number or `next` was typed, so that makes no difference.
 - A step has the readings that are now under its name, replaced ones included and withdrawn ones not.
 - `rename` is refused if the old name has no readings, if the names are the same, or if both have a background or the same position, even with equal values. `withdraw` is refused if the step has no readings. `restore` is refused if the name has no withdrawal left to undo, or has readings now.
 - A withdrawal stays with the name that it was made under, even if that name's later readings are renamed. `restore` undoes the latest one first.
 - After a rename or a withdrawal the old name is free, so logging under it begins a new step and replaces nothing. A moved or restored reading is repeated, refused or replaced under its present name.
 - A correction is a repeat only if it's the last thing recorded for its specimen. It then records nothing, and prints its line with `already ` in front.
 - `readings` shows every raw reading under the name that it was logged with, and marks it with whichever apply of `replaced`, `withdrawn` and `now NAME`. NAME is the name that it's under, or was withdrawn under, if that differs.
-- `status` and `specimens` cover the steps that have readings. A scatter figure that's exactly halfway rounds up. A moment is zero only if the export gives its magnitude as 0.
+- `status` and `specimens` cover the steps that have readings. A scatter figure that's exactly halfway rounds up. It's rounded before it's compared with 999.9, so 999.94 prints as `999.9%`, and `>999.9%` begins at 999.95. A moment is zero only if the export gives its magnitude as 0.
 - Each component has to be from -1e30 to 1e30, so that no mean can overflow.
 - Angles are in degrees, in the specimen's axes. Declination runs from +x toward +y, from 0 to under 360, and inclination is positive toward +z. An angle that's undefined is an empty cell.
 - A command waits for any other that's using the same journal.
