@@ -2,7 +2,7 @@
 // complete.
 pub module
 
-part corrections, standings
+part corrections, next_position, standings
 
 import ./filing { Filing, Label, Place }
 import ./moments { Raw, Vector }
@@ -27,6 +27,7 @@ pub type Refusal =
   | no_such_position(positions: Position)
   | already_read(Raw)
   | nothing_to_replace
+  | no_position_needed
   | no_readings
   | same_name
   | both_read(Slot)

@@ -60,3 +60,65 @@ test "a holder with a huge number of positions costs nothing" {
   run.add(reading("NRM", :position(Int.max_value()), 1.0))
   expect run.completed_steps().is_empty()
 }
+
+test "next is the lowest position that the step needs, and never the background" {
+  var run = Run(3)
+  run.add(reading("AF10", :position(1), 1.0))
+  expect run.next_position("NRM", along_x(9.0)) == 1
+  run.add(reading("NRM", :position(3), 3.0))
+  expect run.next_position("NRM", along_x(9.0)) == 1
+  run.add(reading("NRM", :position(1), 1.0))
+  expect run.next_position("NRM", along_x(9.0)) == 2
+  run.add(reading("NRM", :position(2), 2.0))
+  expect run.next_position("NRM", along_x(9.0)) fails :no_position_needed
+}
+
+test "next goes by the readings that a name has now" {
+  var run = Run(Int.max_value())
+  run.add(reading("X", :position(1), 1.0))
+  run.correct(:rename("X", "Y"))
+  expect run.next_position("X", along_x(9.0)) == 1
+  expect run.next_position("Y", along_x(9.0)) == 2
+  run.correct(:withdraw("Y"))
+  expect run.next_position("Y", along_x(9.0)) == 1
+  run.correct(:restore("Y"))
+  expect run.next_position("Y", along_x(9.0)) == 2
+}
+
+test "next stays in the position that it has just filled with the same values" {
+  var run = Run(2)
+  for position in 1..=2 {
+    run.add(reading("NRM", :position(position), F64(position)))
+    expect run.next_position("NRM", along_x(F64(position))) == position
+  }
+}
+
+test "next takes equal values for a new reading if it can't just have logged them" {
+  same = along_x(1.0)
+  var run = Run(4)
+
+  // They're in a position that wasn't due, in the background, or in another step.
+  for earlier in [
+    reading("NRM", :position(4), 1.0),
+    reading("NRM", :background, 1.0),
+    reading("AF10", :position(1), 1.0),
+  ] {
+    run.add(earlier)
+    expect run.next_position("NRM", same) == 1
+  }
+
+  // They replaced a reading.
+  run.add(reading("NRM", :position(1), 2.0))
+  run.add(reading("NRM", :position(1), 1.0))
+  expect run.next_position("NRM", same) == 2
+
+  // Something has been recorded since.
+  run.add(reading("NRM", :position(2), 1.0))
+  if each(false, true) {
+    run.add(reading("AF10", :background, 5.0))
+  } else {
+    run.correct(:withdraw("AF10"))
+  }
+
+  expect run.next_position("NRM", same) == 3
+}
