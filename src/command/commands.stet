@@ -86,7 +86,10 @@ spec fn logs_reading(
 // Carries out a command, and returns what to print.
 pub fn run(folder: Path, command: Command) -> Text {
   // Only what the technician asked for is logged, and it's never confirmed unless it was.
-  claim before journal.record(_, specimen, event) { asks_to_log(command, specimen, event) }
+  claim before journal.record(_, specimen, request) {
+    request is :exactly(event) and asks_to_log(command, specimen, event)
+  }
+
   claim if succeeds
       and command is not :specimens | :status(_) | :readings(_) | :steps(_) | :export(_) {
     journal.record returned _
@@ -145,7 +148,7 @@ pub fn run(folder: Path, command: Command) -> Text {
 }
 
 fn start(folder: Path, specimen: Name, positions: Position) -> Text {
-  confirmation = journal.record(folder, specimen, :started(positions))
+  confirmation = journal.record(folder, specimen, :exactly(:started(positions)))
   verb = if confirmation.was_repeat { "already started" } else { "started" }
   "{verb} {specimen} with {positions.with_noun("position", "positions")}\n"
 }
@@ -158,7 +161,7 @@ fn log(folder: Path, specimen: Name, reading: Reading, logging: Logging) -> Text
   }
 
   event: Event = if logging.replace { :remeasured(reading) } else { :measured(reading) }
-  confirmation = journal.record(folder, specimen, event)
+  confirmation = journal.record(folder, specimen, :exactly(event))
   verb = if confirmation.was_repeat { "already logged" } else { "logged" }
   progress = reports.progress(confirmation.run, reading.step)
   "{verb} {specimen} {reading.step} {reports.slot_name(reading.slot)} ({progress})\n"
@@ -172,7 +175,7 @@ fn correct(folder: Path, specimen: Name, correction: Correction) -> Text {
       and identical(corrected, confirmation.run)
   }
 
-  confirmation = journal.record(folder, specimen, :corrected(correction))
+  confirmation = journal.record(folder, specimen, :exactly(:corrected(correction)))
   line = match correction {
     :rename(from, to) =>
       "renamed {specimen} {from} to {to} ({reports.progress(confirmation.run, to)})\n"

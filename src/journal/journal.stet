@@ -12,7 +12,7 @@ import error
 import io
 import system
 import tasks
-import measurement/events { Event }
+import measurement/events { Event, Request }
 import measurement/runs { Name, Reading, Refusal, Run }
 import server/wal
 import ./seals { Audit, Tally }
@@ -39,8 +39,8 @@ claim every entry: Entry {
   identical(bytes.try_decode<Entry>(bytes.encode(entry)), some(entry))
 }
 
-// The run that includes an event, and whether the event was in the journal already.
-pub data Confirmation { run: Run, was_repeat: Bool }
+// An event, the run that includes it, and whether it was in the journal already.
+pub data Confirmation { event: Event, run: Run, was_repeat: Bool }
 
 pub type Failure =
   | no_journal
@@ -317,13 +317,23 @@ pub fn load_all(folder: Path) -> Map<Name, Run> fails Failure {
   replay_safely(folder, :all).into_runs()
 }
 
-// Logs an event, and returns once it's on disk. Starting a run creates the journal if need be.
-pub fn record(folder: Path, specimen: Name, event: Event) -> Confirmation fails Failure | Refusal {
+// Logs what's requested, and returns once it's on disk. Starting a run creates the journal if need
+// be. The journal stays locked from finding the position for `next` until it's filled.
+pub fn record(folder: Path, specimen: Name, request: Request) -> Confirmation
+    fails Failure | Refusal {
   claim before Replay.into_runs(replayed) { is_safe(replayed.audit) }
 
-  // The event is judged by the specimen's own replayed run, and is saved under its name.
+  // The event is found and judged by the specimen's own replayed run, and is saved under its name.
+  claim before events.resolve(run, asked) {
+    identical(asked, request)
+      and last Replay.into_runs(replayed) returned _
+      and replayed.scope == :only(specimen)
+      and identical(run, replayed.runs.get(specimen))
+  }
+
   claim before append(run, entry) {
-    identical(entry, Entry { specimen, event })
+    last events.resolve returned event
+      and identical(entry, Entry { specimen, event })
       and last Replay.into_runs(replayed) returned _
       and replayed.scope == :only(specimen)
       and identical(run, replayed.runs.get(specimen))
@@ -333,7 +343,7 @@ pub fn record(folder: Path, specimen: Name, event: Event) -> Confirmation fails 
     last append returned confirmation and identical(result, confirmation)
   }
 
-  claim if fails Refusal(_) { append failed _ }
+  claim if fails Refusal(_) { events.resolve failed _ or append failed _ }
 
   // It's sealed once it's on disk, and only confirmed after that.
   claim before seals.write(_, _) { is_synced() }
@@ -346,12 +356,17 @@ pub fn record(folder: Path, specimen: Name, event: Event) -> Confirmation fails 
   claim append.calls.size <= 1
   claim never uses wal.write except [append]
 
-  if event is :started(_) { access(() => io.make_folders(folder)) } else { check_exists(folder) }
+  if request is :exactly(:started(_)) {
+    access(() => io.make_folders(folder))
+  } else {
+    check_exists(folder)
+  }
+
   _turn = access(() => io.lock("{folder}/"))
   replay = replay_safely(folder, :only(specimen))
   earlier = replay.audit.seen
   var found = replay.into_runs()
-  entry = Entry { specimen, event }
+  entry = Entry { specimen, event: events.resolve(found.get(specimen), request) }
 
   // A `BlockingLog` would be simpler, but only `run_writer` notes the log's length as it closes.
   var log = access(() => wal.open_existing(folder, log_name, _ => true))
@@ -397,6 +412,7 @@ fn append(take run: Run?, entry: Entry) -> Confirmation fails Failure | Refusal 
       )
   }
 
+  claim if succeeds { identical(result.event, entry.event) }
   claim if succeeds and run is some(before) { result.run.positions == before.positions }
   claim if succeeds {
     if result.was_repeat {
@@ -413,5 +429,9 @@ fn append(take run: Run?, entry: Entry) -> Confirmation fails Failure | Refusal 
   }
 
   wait_for_disk()
-  Confirmation { run: run else panic("any accepted event leaves a run"), was_repeat: not is_new }
+  Confirmation {
+    event: entry.event,
+    run: run else panic("any accepted event leaves a run"),
+    was_repeat: not is_new,
+  }
 }

@@ -10,15 +10,19 @@ fn reading(slot: Slot, x: F64) -> Reading {
   Reading { step: "NRM", slot, moment: Vector { x, y: -1.25e-9, z: 0.1 } }
 }
 
+fn record_event(folder: Path, specimen: Name, event: Event) -> Confirmation {
+  record(folder, specimen, :exactly(event))
+}
+
 test "replay gives each specimen its own readings, in order" {
   first = reading(:position(2), 1.0)
   second = reading(:background, 2.0)
   other = reading(:position(2), 3.0)
-  _ = record("lab", "A", :started(2))
-  _ = record("lab", "B", :started(6))
-  _ = record("lab", "A", :measured(first))
-  _ = record("lab", "B", :measured(other))
-  _ = record("lab", "A", :measured(second))
+  _ = record_event("lab", "A", :started(2))
+  _ = record_event("lab", "B", :started(6))
+  _ = record_event("lab", "A", :measured(first))
+  _ = record_event("lab", "B", :measured(other))
+  _ = record_event("lab", "A", :measured(second))
 
   expect load("lab", "A").readings == [first, second]
   expect load("lab", "B").readings == [other]
@@ -28,9 +32,11 @@ test "replay gives each specimen its own readings, in order" {
 
 test "specimens whose names are alike are kept apart" {
   names: List<Name> = ["BX-1", "BX-10", "bx-1", "X-1", "BX-01", "BX-2"]
-  for at, name in names { _ = record("lab", name, :started(at + 1)) }
+  for at, name in names { _ = record_event("lab", name, :started(at + 1)) }
   for slot in [Slot.background, Slot.position(1)] {
-    for at, name in names { _ = record("lab", name, :measured(reading(slot, F64(at)))) }
+    for at, name in names {
+      _ = record_event("lab", name, :measured(reading(slot, F64(at))))
+    }
   }
 
   for at, name in names {
@@ -44,18 +50,37 @@ test "specimens whose names are alike are kept apart" {
 
 test "neither a repeat nor a refused reading is logged" {
   first = reading(:position(1), 1.0)
-  _ = record("lab", "A", :started(2))
-  expect not record("lab", "A", :measured(first)).was_repeat
-  expect record("lab", "A", :measured(first)).was_repeat
-  expect record("lab", "A", :measured(reading(:position(1), 2.0))) fails :already_read(_)
-  expect record("lab", "A", :measured(reading(:position(3), 2.0))) fails :no_such_position(2)
+  _ = record_event("lab", "A", :started(2))
+  expect not record_event("lab", "A", :measured(first)).was_repeat
+  expect record_event("lab", "A", :measured(first)).was_repeat
+  expect record_event("lab", "A", :measured(reading(:position(1), 2.0))) fails :already_read(_)
+  expect record_event("lab", "A", :measured(reading(:position(3), 2.0))) fails :no_such_position(2)
   expect load("lab", "A").readings == [first]
+}
+
+test "next leaves just the journal that typing the number does" {
+  for folder in ["by_next", "by_number"] { _ = record_event("./{folder}", "A", :started(2)) }
+  for position in 1..=2 {
+    wanted = reading(:position(position), F64(position))
+    for is_rerun in [false, true] {
+      confirmation = record("by_next", "A", :next(wanted.step, wanted.moment))
+      expect confirmation.event == :measured(wanted) and confirmation.was_repeat == is_rerun
+    }
+
+    _ = record_event("by_number", "A", :measured(wanted))
+  }
+
+  another = Request.next("NRM", Vector { x: 9.0, y: 9.0, z: 9.0 })
+  expect record("by_next", "A", another) fails :no_position_needed
+  expect record("by_next", "B", another) fails :not_started
+  expect record("lab", "A", another) fails :no_journal
+  expect seals.read("by_next") == seals.read("by_number")
 }
 
 test "only starting a run creates a journal" {
   expect load("lab", "A") fails :no_journal
   expect load_all("lab") fails :no_journal
-  expect record("lab", "A", :measured(reading(:background, 1.0))) fails :no_journal
+  expect record_event("lab", "A", :measured(reading(:background, 1.0))) fails :no_journal
   expect not io.exists("lab")
 }
 
@@ -76,22 +101,22 @@ test "a record that makes no sense is damage, and isn't skipped" {
     saved_for_a(:corrected(:withdraw("AF10"))),
     saved_for_a(:corrected(:restore("NRM"))),
   )
-  _ = record("lab", "A", :started(2))
-  _ = record("lab", "A", :measured(first))
+  _ = record_event("lab", "A", :started(2))
+  _ = record_event("lab", "A", :measured(first))
   var log = wal.open_blocking("lab", log_name, _ => true)
   log.append(saved)
   ended(log)
 
   expect load("lab", "A") fails :unavailable(_)
   expect load_all("lab") fails :unavailable(_)
-  expect record("lab", "A", :started(2)) fails :unavailable(_)
+  expect record_event("lab", "A", :started(2)) fails :unavailable(_)
 }
 
 test "loading every run finds damage that other specimens' commands don't" {
   event = each(Event.started(2), Event.corrected(:withdraw("NRM")))
   specimen = each("B", "never-started")
-  _ = record("lab", "A", :started(2))
-  _ = record("lab", "B", :started(2))
+  _ = record_event("lab", "A", :started(2))
+  _ = record_event("lab", "B", :started(2))
   var log = wal.open_blocking("lab", log_name, _ => true)
   log.append(bytes.encode(Entry { specimen, event }))
   log.append(bytes.encode(Entry { specimen, event }))
@@ -106,9 +131,9 @@ test "loading every run finds damage that other specimens' commands don't" {
 test "a correction that's doubled is damage, and isn't taken for a repeat" {
   corrections: List<Correction> = [:rename("NRM", "AF10"), :withdraw("AF10"), :restore("AF10")]
   last = each(0..3)
-  _ = record("lab", "A", :started(2))
-  _ = record("lab", "A", :measured(reading(:position(1), 1.0)))
-  for correction in corrections[..last + 1] { _ = record("lab", "A", :corrected(correction)) }
+  _ = record_event("lab", "A", :started(2))
+  _ = record_event("lab", "A", :measured(reading(:position(1), 1.0)))
+  for correction in corrections[..last + 1] { _ = record_event("lab", "A", :corrected(correction)) }
   var log = wal.open_blocking("lab", log_name, _ => true)
   log.append(saved_for_a(:corrected(corrections[last])))
   ended(log)
@@ -131,10 +156,10 @@ test "a journal from the first release can be read and added to" {
   expect load("lab", "B").positions == 6
 
   added = reading(:position(1), 5.0)
-  _ = record("lab", "A", :measured(added))
+  _ = record_event("lab", "A", :measured(added))
   expect load("lab", "A").readings == old_readings + [added]
 
-  _ = record("lab", "A", :corrected(:rename("NRM", "AF0")))
+  _ = record_event("lab", "A", :corrected(:rename("NRM", "AF0")))
   expect load("lab", "A").completed_steps().map(step => step.name) == ["AF0"]
   expect load_all("lab").keys() == ["A", "B"]
 }
@@ -146,15 +171,15 @@ fn make_read_only() {
 
 test "a read-only journal can be read, with or without a seal" {
   for (name, contents) in first_release { Fs.files["lab/{name}"] = copy contents }
-  if each(false, true) { _ = record("lab", "B", :started(6)) }
+  if each(false, true) { _ = record_event("lab", "B", :started(6)) }
   make_read_only()
   expect load("lab", "B").readings == [reading(:background, 2.0)]
-  expect record("lab", "C", :started(2)) fails :unavailable(_)
+  expect record_event("lab", "C", :started(2)) fails :unavailable(_)
 }
 
 test "a record that isn't sealed yet is only shown once it can be" {
   first = reading(:position(1), 1.0)
-  _ = record("lab", "A", :started(2))
+  _ = record_event("lab", "A", :started(2))
   var log = wal.open_blocking("lab", log_name, _ => true)
   log.append(saved_for_a(:measured(first)))
   ended(log)
@@ -169,14 +194,14 @@ test "a record that isn't sealed yet is only shown once it can be" {
 }
 
 test "reading a sealed journal writes nothing" {
-  _ = record("lab", "A", :started(2))
+  _ = record_event("lab", "A", :started(2))
   changes = Fs.changes_tried
   _ = load("lab", "A")
   expect Fs.changes_tried == changes
 }
 
 test "a journal only needs the file that its log is in" {
-  _ = record("lab", "A", :started(2))
+  _ = record_event("lab", "A", :started(2))
   io.remove("lab/readings.1")
   expect load("lab", "A").positions == 2
 }

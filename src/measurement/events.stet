@@ -3,13 +3,47 @@
 pub module
 
 import ./filing { Label }
-import ./runs { Correction, Position, Reading, Refusal, Run }
+import ./moments { Raw }
+import ./runs { Correction, Name, Position, Reading, Refusal, Run }
 
 pub type Event =
   | started(positions: Position)
   | measured(Reading)
   | remeasured(Reading)
   | corrected(Correction)
+
+// What a technician asks to have logged. With `next`, the event depends on the run.
+pub type Request = exactly(Event) | next(step: Name, moment: Raw)
+
+// Returns the event that a request stands for. `next` becomes an ordinary reading, so nothing that
+// comes later can tell it from one whose number was typed.
+pub fn resolve(run: read Run?, request: Request) -> Event fails Refusal {
+  claim if request is :exactly(event) { succeeds and identical(result, event) }
+  claim if request is :next(step, moment) {
+    if succeeds {
+      run is some(begun)
+        and result is :measured(reading)
+        and reading.step == step
+        and identical(reading.moment, moment)
+        and reading.slot is :position(position)
+        and begun.is_next(step, position, moment)
+    } else {
+      not (run is some(begun) and any position: Position { begun.is_next(step, position, moment) })
+    }
+  }
+
+  // `next` fills an empty position that the holder has, or else changes nothing.
+  claim if succeeds and request is :next(_, _) {
+    result is :measured(_) and (may_follow(run, result) or is_in_effect(run, result))
+  }
+
+  match (run, request) {
+    (_, :exactly(event)) => event
+    (none, :next(_, _)) => fail Refusal.not_started
+    (some(begun), :next(step, moment)) =>
+      :measured(Reading { step, slot: :position(begun.next_position(step, moment)), moment })
+  }
+}
 
 // Whether the event would change the run, in a way that a technician may.
 pub spec fn may_follow(run: read Run?, event: Event) -> Bool {

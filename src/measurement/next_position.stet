@@ -25,6 +25,12 @@ pub spec fn Run.just_filled(self, step: Name, position: Position, moment: Raw) -
     and @has_all_below(step, position)
 }
 
+// Whether `next` with this moment stands for this position.
+pub spec fn Run.is_next(self, step: Name, position: Position, moment: Raw) -> Bool {
+  is_rerun = any filled: Position { @just_filled(step, filled, moment) }
+  if is_rerun { @just_filled(step, position, moment) } else { @is_due(step, position) }
+}
+
 // This stops at the first gap, so it visits no more positions than the step has readings, plus one.
 fn Run.due_position(self, step: Name) -> Position? {
   claim every position: Position { (result == position) == @is_due(step, position) }
@@ -51,10 +57,8 @@ fn Run.position_just_filled(self, step: Name, moment: Raw) -> Position? {
 // Returns the position that `next` stands for. That's the one that's due, unless the command is
 // being run again, as it is after a crash. Moving on would then log one reading in two positions.
 pub fn Run.next_position(self, step: Name, moment: Raw) -> Position fails Refusal {
-  spec is_rerun = any position: Position { @just_filled(step, position, moment) }
-  claim succeeds == (is_rerun or any position: Position { @is_due(step, position) })
-  claim if succeeds {
-    if is_rerun { @just_filled(step, result, moment) } else { @is_due(step, result) }
+  claim every position: Position {
+    @is_next(step, position, moment) == (succeeds and result == position)
   }
 
   // The holder has that position, and no other reading is in it.
