@@ -15,7 +15,7 @@ The first argument is the journal's folder, which `start` creates. One journal h
     logged BX-1 NRM background (step incomplete: 0 of 2 positions, background read)
     $ spinner lab log BX-1 NRM 1 3 3 11
     logged BX-1 NRM position 1 (step incomplete: 1 of 2 positions, background read)
-    $ spinner lab log BX-1 NRM 2 4 5 12
+    $ spinner lab log BX-1 NRM next 4 5 12
     logged BX-1 NRM position 2 (step complete)
     $ spinner lab status BX-1
     NRM complete, scatter 9.4% 9.4%
@@ -30,6 +30,7 @@ The first argument is the journal's folder, which `start` creates. One journal h
 |-|-|
 | `start SPECIMEN --positions N` | Begins a specimen's run |
 | `log SPECIMEN STEP POSITION X Y Z` | Logs a reading in one holder position, from 1 to N |
+| `log SPECIMEN STEP next X Y Z` | Logs it in the lowest position that the step still needs |
 | `background SPECIMEN STEP X Y Z` | Logs the step's reading of the empty holder |
 | `rename SPECIMEN OLD NEW` | Moves a step's readings to another name, joining any that it has |
 | `withdraw SPECIMEN STEP` | Sets a step's readings aside, so that only `readings` shows them |
@@ -51,8 +52,15 @@ last command again: it's never logged twice. `readings` shows how far you got, a
 is on disk too. To make sure of that, the first command after an interrupted one has to write to the
 journal, and may need room for a copy of it.
 
-**To correct a reading,** add `--replace` to `log` or `background`. The old one stays in the
-journal, but no longer counts.
+**To save counting,** type `next` for the position. The confirmation gives its number, and you can
+mix numbers and `next` within a step. It never stands for the background, and is refused once the
+step has every position. If the last thing recorded for the specimen is what this same command would
+have logged, it's taken for a rerun and confirmed as `already logged`. So after a crash, rerun it
+before you record anything else for that specimen. If a position really has the same three values as
+the one just before, type its number.
+
+**To correct a reading,** add `--replace` to `log`, with the position's number, or to `background`.
+The old one stays in the journal, but no longer counts.
 
 **To correct a step,** use `rename`, `withdraw` or `restore`. `readings` still shows each reading as
 it was logged, marked `replaced`, `withdrawn` or `now NAME` where those apply. A rename is refused

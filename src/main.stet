@@ -8,6 +8,8 @@ import measurement/runs { Refusal }
 
 // Keeps a journal of spinner magnetometer readings, in the folder JOURNAL.
 data Options { journal: cli.File, command: Command }
+  where not (command is :log(_, _, :next, _, _, _, logging) and logging.replace),
+    "--replace needs a position's number, not next"
 
 Options is cli.Cli { journal as "JOURNAL", command as "COMMAND" }
 

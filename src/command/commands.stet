@@ -3,7 +3,7 @@ pub module
 
 import cli
 import journal
-import measurement/events { Event }
+import measurement/events { Event, Request }
 import measurement/moments { Component, Vector }
 import measurement/runs { Correction, Name, Position, Reading, Slot }
 import ./reports
@@ -11,11 +11,11 @@ import ./reports
 pub type Command =
   // begin a specimen's run, and create the journal if it's new
   | start(specimen: Name, Holder)
-  // log a reading of the specimen in one holder position
+  // log a reading of the specimen in one holder position, given by its number or as next
   | log(
     specimen: Name,
     step: Name,
-    position: Position,
+    position: Choice,
     x: Component,
     y: Component,
     z: Component,
@@ -42,6 +42,24 @@ pub type Command =
 
 pub Command is cli.Cli
 
+// How a technician gives a holder position.
+pub type Choice = number(Position) | next
+
+pub Choice is Shown {
+  fn text(self) -> Text {
+    if self is :number(position) { "{position}" } else { "next" }
+  }
+}
+
+pub Choice is FromText {
+  misfit = "has to be an integer that's 1 or more, or the word next"
+
+  fn read(text: Str) -> Choice? {
+    if text == "next" { return :next }
+    :number(try Position.of(try text.to_int()))
+  }
+}
+
 pub data Holder {
   positions: Position,  // how many holder positions each step is read in
 }
@@ -54,12 +72,24 @@ pub data Logging {
 
 Logging is cli.Cli
 
+// Whether the technician gave this command in order to make this request for this specimen.
+spec fn asks_for(command: Command, name: Name, request: Request) -> Bool {
+  match request {
+    :exactly(event) => asks_to_log(command, name, event)
+    :next(named, moment) => command is :log(specimen, step, :next, x, y, z, _)
+      and name == specimen
+      and named == step
+      and identical(moment, Vector { x, y, z })
+  }
+}
+
 // Whether the technician gave this command in order to log this event for this specimen.
 spec fn asks_to_log(command: Command, name: Name, event: Event) -> Bool {
   match command {
     :start(specimen, holder) => name == specimen and event == :started(holder.positions)
-    :log(specimen, step, position, x, y, z, logging) => name == specimen
+    :log(specimen, step, :number(position), x, y, z, logging) => name == specimen
       and logs_reading(event, step, :position(position), Vector { x, y, z }, logging)
+    :log(_, _, :next, _, _, _, _) => false
     :background(specimen, step, x, y, z, logging) =>
       name == specimen and logs_reading(event, step, :background, Vector { x, y, z }, logging)
     :rename(specimen, from, to) => name == specimen and event == :corrected(:rename(from, to))
@@ -86,10 +116,7 @@ spec fn logs_reading(
 // Carries out a command, and returns what to print.
 pub fn run(folder: Path, command: Command) -> Text {
   // Only what the technician asked for is logged, and it's never confirmed unless it was.
-  claim before journal.record(_, specimen, request) {
-    request is :exactly(event) and asks_to_log(command, specimen, event)
-  }
-
+  claim before journal.record(_, specimen, request) { asks_for(command, specimen, request) }
   claim if succeeds
       and command is not :specimens | :status(_) | :readings(_) | :steps(_) | :export(_) {
     journal.record returned _
@@ -128,13 +155,15 @@ pub fn run(folder: Path, command: Command) -> Text {
 
   match command {
     :start(specimen, holder) => start(folder, specimen, holder.positions)
-    :log(specimen, step, position, x, y, z, logging) => {
+    :log(specimen, step, :number(position), x, y, z, logging) => {
       reading = Reading { step, slot: :position(position), moment: Vector { x, y, z } }
-      log(folder, specimen, reading, logging)
+      log(folder, specimen, request_to_log(reading, logging))
     }
+    :log(specimen, step, :next, x, y, z, _) =>
+      log(folder, specimen, :next(step, Vector { x, y, z }))
     :background(specimen, step, x, y, z, logging) => {
       reading = Reading { step, slot: :background, moment: Vector { x, y, z } }
-      log(folder, specimen, reading, logging)
+      log(folder, specimen, request_to_log(reading, logging))
     }
     :rename(specimen, from, to) => correct(folder, specimen, :rename(from, to))
     :withdraw(specimen, step) => correct(folder, specimen, :withdraw(step))
@@ -153,15 +182,23 @@ fn start(folder: Path, specimen: Name, positions: Position) -> Text {
   "{verb} {specimen} with {positions.with_noun("position", "positions")}\n"
 }
 
-fn log(folder: Path, specimen: Name, reading: Reading, logging: Logging) -> Text {
+fn request_to_log(reading: Reading, logging: Logging) -> Request {
+  :exactly(if logging.replace { :remeasured(reading) } else { :measured(reading) })
+}
+
+fn log(folder: Path, specimen: Name, request: Request) -> Text {
+  proved require request is :next(_, _) | :exactly(:measured(_) | :remeasured(_))
+
   claim before reports.progress(logged, step) {
-    step == reading.step
-      and last journal.record returned confirmation
+    last journal.record returned confirmation
+      and confirmation.event is :measured(reading) | :remeasured(reading)
+      and step == reading.step
       and identical(logged, confirmation.run)
   }
 
-  event: Event = if logging.replace { :remeasured(reading) } else { :measured(reading) }
-  confirmation = journal.record(folder, specimen, :exactly(event))
+  confirmation = journal.record(folder, specimen, request)
+  :measured(reading) | :remeasured(reading) =
+    confirmation.event else panic("a reading was requested")
   verb = if confirmation.was_repeat { "already logged" } else { "logged" }
   progress = reports.progress(confirmation.run, reading.step)
   "{verb} {specimen} {reading.step} {reports.slot_name(reading.slot)} ({progress})\n"
