@@ -658,6 +658,38 @@ test "two commands that both find an interrupted one take turns" with scenarios 
   })
 }
 
+// The step is then either full, or has another position that a rerun could spill into.
+const next_commands: List<Text> = ["log A NRM next 4 6 8", "log A AF10 next 4 6 8"]
+
+test "a reading with next that's rerun after any crash is logged once, and lasts" with scenarios {
+  at = each(0..2)
+  (line, row) = [
+    ("logged A NRM position 2 (step complete)\n", "NRM   position 2  4  6  8\n"),
+    (
+      "logged A AF10 position 1 (step incomplete: 1 of 2 positions, no background)\n",
+      "AF10  position 1  4  6  8\n",
+    ),
+  ][at]
+  with_step_nearly_done(() => {
+    outcome = simulate(() => run_command("lab {next_commands[at]}"))
+    rerun = spinner(next_commands[at])
+    expect rerun == "already {line}" or (rerun == line and outcome.exit_code != 0)
+    power_loss()
+    expect spinner("readings A") == "{nearly_done_readings}{row}"
+  })
+}
+
+test "next and another command at once take turns" with scenarios {
+  (next, other) = each(
+    (next_commands[0], "log A NRM next 5 5 5"),
+    (next_commands[0], "withdraw A NRM"),
+    (next_commands[1], "log A AF10 next 5 5 5"),
+    (next_commands[1], "log A AF10 1 5 5 5"),
+    (next_commands[1], next_commands[1]),
+  )
+  with_step_nearly_done(() => check_concurrent("lab {next}", "lab {other}", reads: state_commands))
+}
+
 // Runs a scene in which the last reading of NRM was logged under NRN, and AF10 has been withdrawn.
 fn with_slips(scene: fn()) {
   with_step_nearly_done(() => {
@@ -1097,7 +1129,7 @@ fn Attempt.arguments(self) -> Text {
 
 type Fix = rename(Step, Step) | withdraw(Step) | restore(Step)
 
-type Request = log(Attempt) | fix(Specimen, Fix)
+type Request = log(Attempt) | next(Specimen, Step, value: i8) | fix(Specimen, Fix)
 
 // A reading that the model has accepted.
 data Kept { attempt: Attempt, name: Step, is_replaced: Bool = false, is_withdrawn: Bool = false }
@@ -1108,6 +1140,7 @@ data Model {
   kept: List<Kept> = [],
   withdrawals: List<(Step, List<Int>)> = [],  // those that haven't been undone, oldest first
   last_fix: Fix? = none,
+  last_in_turn: Attempt? = none,  // the last record, if it filled its step's first gap
 }
 
 fn Model.readings_of(self, step: Step) -> List<Int> {
@@ -1129,6 +1162,8 @@ fn Model.log(edit self, attempt: Attempt) -> Int {
   earlier = @counted(attempt.step, attempt.place)
   if earlier is some(at) and @kept[at].attempt.value == attempt.value { return 0 }
   if attempt.place > @specimen.positions or attempt.replace != (earlier is not none) { return 1 }
+  is_in_turn = @missing_positions(attempt.step).first() == attempt.place
+  @last_in_turn = if is_in_turn { attempt } else { none }
   if earlier is some(at) { @kept[at].is_replaced = true }
   @kept.push(Kept { attempt, name: attempt.step })
   @last_fix = none
@@ -1158,6 +1193,7 @@ fn Model.make(edit self, fix: Fix) -> Bool {
   }
 
   @last_fix = fix
+  @last_in_turn = none
   true
 }
 
@@ -1250,6 +1286,36 @@ fn expect_fix(edit model: Model, fix: Fix) {
   expect (outcome.exit_code, outcome.stdout) == (if is_accepted { 0 } else { 1 }, printed)
 }
 
+fn expect_next(edit model: Model, step: Step, value: i8) {
+  specimen = model.specimen
+  var attempt = Attempt {
+    specimen,
+    step,
+    place: 0,
+    value,
+    replace: false,
+    follows_torn_write: false,
+  }
+
+  numbers = attempt.components().map(n => "{n}").join(" ")
+  outcome = run_command("lab log {specimen.text} {step.name} next {numbers}")
+
+  var verb = "logged"
+  if model.last_in_turn is some(last) and last.step == step and last.value == value {
+    verb = "already logged"
+    attempt.place = last.place
+  } else {
+    attempt.place = model.missing_positions(step).first() else {
+      expect outcome == failure(1, "that step has a reading in every position")
+      return
+    }
+  }
+
+  expect model.log(attempt) == 0
+  line = "{verb} {specimen.text} {step.name} position {attempt.place} ({model.progress(step)})\n"
+  expect (outcome.exit_code, outcome.stdout) == (0, line)
+}
+
 // Rewrites a row of `steps` as the export has it. The model's moments need under five digits.
 fn listed_step(line: Str) -> Text {
   cells = line.words().list()
@@ -1283,6 +1349,7 @@ fn expect_like_model(requests: [Request]) {
           expect run_command(attempt.arguments()).exit_code
             == models[Int(attempt.specimen)].log(attempt)
         }
+        :next(specimen, step, value) => expect_next(edit models[Int(specimen)], step, value)
         :fix(specimen, fix) => expect_fix(edit models[Int(specimen)], fix)
       }
 
@@ -1305,10 +1372,11 @@ test "matches a simple model, with corrections" (requests: List<Request>) with s
 fn likely_request(edit rng: random.Rng) -> Request {
   specimen = if rng.below(4) == 0 { Specimen.a1 } else { Specimen.a }
   step = Step.all[rng.below(3)]
-  match rng.below(12) {
+  match rng.below(15) {
     0 | 1 => :fix(specimen, :rename(step, Step.all[rng.below(3)]))
     2 | 3 => :fix(specimen, :withdraw(step))
     4..=6 => :fix(specimen, :restore(step))
+    7..=9 => :next(specimen, step, i8(rng.below(2)))
     else => :log(Attempt {
       specimen,
       step,
@@ -1323,6 +1391,6 @@ fn likely_request(edit rng: random.Rng) -> Request {
 // Generated lists are mostly too short to correct a correction.
 test "matches a simple model over a long run" with scenarios {
   var rng = random.new(each(0..20)), requests = List<Request>()
-  for _ in 0..200 { requests.push(likely_request(edit rng)) }
+  for _ in 0..250 { requests.push(likely_request(edit rng)) }
   expect_like_model(requests)
 }

@@ -47,7 +47,8 @@ def measure(specimen):
         readings.append(([step, "background"], background, []))
         for position, moment in enumerate(moments, 1):
             name = f"{step}x" if level % 4 == 1 and position > 4 else step  # a slip
-            log_despite_kill(rng, ["log", specimen, name, str(position), *map(repr, moment)])
+            typed = "next" if name == step and level % 3 != 0 else str(position)
+            log_despite_kill(rng, ["log", specimen, name, typed, *map(repr, moment)])
             marks = [] if name == step else ["now", step]
             readings.append(([name, "position", str(position)], moment, marks))
 
