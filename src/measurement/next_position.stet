@@ -34,6 +34,9 @@ pub spec fn Run.is_next(self, step: Name, position: Position, moment: Raw) -> Bo
 // This stops at the first gap, so it visits no more positions than the step has readings, plus one.
 fn Run.due_position(self, step: Name) -> Position? {
   claim every position: Position { (result == position) == @is_due(step, position) }
+  claim every position: Position {
+    if result is none and position <= @positions { @was_read(step, :position(position)) }
+  }
 
   for at in 0..@positions {
     if @counted(step, :position(at + 1)) is none { return at + 1 }
@@ -69,4 +72,10 @@ pub fn Run.next_position(self, step: Name, moment: Raw) -> Position fails Refusa
 
   if @position_just_filled(step, moment) is some(position) { return position }
   @due_position(step) else fail Refusal.no_position_needed
+}
+
+// The position that's due is the first that `status` lists, and there's none if it lists none.
+pub proof fn due_position_is_listed_first(run: Run, step: Name) {
+  claim run.due_position(step)
+    == if run.standing(step) is :incomplete(gaps, _) { gaps.first()?.first } else { none }
 }
