@@ -105,8 +105,13 @@ readings and corrections:
   either the step has nothing there yet or, with `--replace`, has something different. If it's
   already the reading that counts, it's confirmed as a repeat. Anything else is refused. A failing
   disk can stop any command, though.
-- Either is confirmed only after the log has said that everything written is on disk, and the seal
-  has been written with a count that includes it.
+- `next` stands for the first position that `status` finds missing, and is refused if there's none.
+  The one exception is a rerun, as described above. It never overwrites a reading, takes the
+  background or goes past the holder's last position.
+- A reading with `next` becomes the very record that typing the number would make, so it counts in
+  the same way. Giving it again straight afterward is a repeat, and logs nothing.
+- A reading or a correction is confirmed only after the log has said that everything written is on
+  disk, and the seal has been written with a count that includes it.
 
 **Replay.** For any records that the log hands over:
 - A specimen gets exactly the readings that bear its name, unchanged and in order, and its own
@@ -138,11 +143,13 @@ other. They assume the claims of Stet's libraries.
   made wholly or not at all.
 - Every record in the log reaches replay in order, and one that replay rejects is reported as
   damage. Journals from the first release can still be read.
-- Commands that run at the same time take turns.
+- Commands that run at the same time take turns, so two different readings with `next` never get the
+  same position. One that's rerun after a kill, a power cut or a disk failure is logged once.
 - A damaged, shortened or emptied journal is refused and left as it is, in whichever file its log
   is. The check against the seal also refuses an older copy of the log, or one in another order.
-- Reading the command line, the words and numbers in each row and message, the layout of the tables,
-  the marks in `readings`, the counts in `specimens`, and the magnitude, angles and scatter figures.
+- Reading the command line, which includes refusing `next` with `--replace`.
+- The words and numbers in each row and message, the layout of the tables, the marks in `readings`,
+  the counts in `specimens`, and the magnitude, angles and scatter figures.
 
 Names, positions and the range of each number are checked at run time, as they come in from the
 command line or the journal.
