@@ -144,7 +144,8 @@ other. They assume the claims of Stet's libraries.
 - Every record in the log reaches replay in order, and one that replay rejects is reported as
   damage. Journals from the first release can still be read.
 - Commands that run at the same time take turns, so two different readings with `next` never get the
-  same position. One that's rerun after a kill, a power cut or a disk failure is logged once.
+  same position.
+- A reading with `next` that's rerun after a kill, a power cut or a disk failure is logged once.
 - A damaged, shortened or emptied journal is refused and left as it is, in whichever file its log
   is. The check against the seal also refuses an older copy of the log, or one in another order.
 - Reading the command line, which includes refusing `next` with `--replace`.

@@ -405,6 +405,13 @@ test "status copes with a moment that's zero, or next to it" with scenarios {
   })
 }
 
+test "a scatter of 31.25% is rounded up" with scenarios {
+  with_specimen(() => {
+    run_all(["background A X 43 -42 129", "log A X 1 1 0 3", "log A X 2 21 -20 63"])
+    expect spinner("status A") == "X complete, scatter 31.3% 31.3%\n"
+  })
+}
+
 test "status is quick for a holder with a huge number of positions" with scenarios {
   most = Int.max_value()
   scenarios.run(main, autostart: false, () => {
@@ -1218,6 +1225,9 @@ fn Model.moment(self, step: Step) -> List<F64>? {
   sums.map(sum => F64(sum) / F64(@specimen.positions))
 }
 
+// Another formula could differ in the last bit, which decides a scatter that's exactly halfway.
+fn length(parts: [F64]) -> F64 { parts[0].hypot(parts[1]).hypot(parts[2]) }
+
 fn Model.status_line(self, step: Step) -> Text {
   moment = @moment(step) else {
     positions = @missing_positions(step).map(place => "{place}").join("-")
@@ -1225,7 +1235,7 @@ fn Model.status_line(self, step: Step) -> Text {
     return "{step.name} needs {positions} {background}".words().list().join(" ")
   }
 
-  magnitude = moment.sum(part => part * part).sqrt()
+  magnitude = length(moment)
   if magnitude == 0.0 { return "{step.name} complete" }
 
   // The first and the last position are as far from their mean as each other, and the components
@@ -1233,7 +1243,8 @@ fn Model.status_line(self, step: Step) -> Text {
   values = [1, @specimen.positions].map(
     place => Int(@kept[@counted(step, place) else panic("it's complete")].attempt.value)
   )
-  distance = F64((values[0] - values[1]).abs()) / 2.0 * (11.0).sqrt()
+  half = F64(values[0] - values[1]) / 2.0
+  distance = length([half, -half, 3.0 * half])
   rounded = (100.0 * distance / magnitude).to_fixed(1)
   figure = if rounded.size > "999.9".size { " >999.9%" } else { " {rounded}%" }
   "{step.name} complete, scatter{figure.repeat(@specimen.positions)}"
