@@ -79,6 +79,11 @@ them all. A journal that doesn't begin with exactly those records is refused as 
 that happens, keep its files as they are, and restore a backup.
 
 ## What's proved
+The proofs cover what happens between reading the command line and wording the output. They assume
+the claims of Stet's libraries, and stop short of the journal's files. So the printed words and
+numbers, and surviving a crash, are only tested. A damaged journal or a failing disk can stop any
+command, even one that the rules below accept.
+
 **Steps.** A step has the readings that are now under its name, and none that are withdrawn. For any
 readings and corrections:
 - The completed steps are exactly those with a reading in every position and a background. Each
@@ -87,54 +92,54 @@ readings and corrections:
   background, component by component, in 64-bit floating point.
 - `status` finds a step complete exactly when it's among those exported. For any other step, it
   finds exactly the missing positions, as the fewest ranges in rising order, and whether the
-  background is.
+  background is missing.
 
 **Corrections.**
 - A rename is accepted exactly when the old name has readings, the new name differs, and the two
   share neither a position nor a background. A withdrawal is accepted exactly when the step has
-  readings, and a restoration when the name has a withdrawal left to undo and no readings. The
-  specimen's last record is confirmed again if it's this very correction. Anything else is refused.
-- Each moves all the readings of that step, or of its latest withdrawal, and no others. The raw
-  readings stay unchanged and in order, none takes another's place, and a replaced one stays so.
+  readings, and a restoration when the name has a withdrawal left to undo and no readings.
+- Any other correction is refused, unless it's the last thing recorded for its specimen. Then it's
+  confirmed as a repeat.
+- A correction moves all the readings of that step, or of its latest withdrawal, and no others. The
+  raw readings stay unchanged and in order. None takes another's place, and a replaced one never
+  counts again.
 - Restoring a step just after withdrawing it puts every reading back where it was.
 
-**Logging.** Once the command line has been read, and the journal opened:
+**Logging.**
 - Only the reading or correction that you gave is written, as at most one record, and under the
   specimen that you named. One that's refused or is a repeat isn't written.
 - A reading is accepted exactly when the specimen is started, the holder has that position, and
   either the step has nothing there yet or, with `--replace`, has something different. If it's
-  already the reading that counts, it's confirmed as a repeat. Anything else is refused. A failing
-  disk can stop any command, though.
+  already the reading that counts, it's confirmed as a repeat. Anything else is refused.
 - `next` stands for the first position that `status` finds missing, and is refused if there's none.
-  The one exception is a rerun, as described above. It never overwrites a reading, takes the
-  background or goes past the holder's last position.
+  The one exception is a rerun, which is confirmed as a repeat. `next` never overwrites a reading,
+  stands for the background or goes past the holder's last position.
 - A reading with `next` becomes the very record that typing the number would make, so it counts in
   the same way. Giving it again straight afterward is a repeat, and logs nothing.
-- A reading or a correction is confirmed only after the log has said that everything written is on
-  disk, and the seal has been written with a count that includes it.
+- A reading or a correction is confirmed only after the storage library has said that it's on disk,
+  and the seal has been written with a count that includes it.
 
-**Replay.** For any records that the log hands over:
+**Replay.** For the records that are read from the journal's files:
 - A specimen gets exactly the readings that bear its name, unchanged and in order, and its own
   number of positions. Each correction is made to its own specimen, and no other. A record decodes
   to exactly what was encoded.
 - Whatever a command could have logged is accepted. A record that can't be decoded is rejected, and
-  so is one of this specimen's that no command could have logged at that point. For `specimens`,
-  that goes for every specimen's.
-- If the log reports a failure as it's read, nothing is listed or exported. The exception is a
-  missing file, if the log can be opened without it.
-- Nothing is listed, exported or refused for what's in the journal until its records have passed the
-  check against the seal, and any further ones have been synced and sealed. A read-only journal with
-  no seal is read as it is.
+  so is one of the named specimen's that no command could have logged at that point.
+- If reading the records fails, nothing is listed or exported. A missing file is allowed, if the
+  journal opens without it.
+- Before a command reports on the records, it checks them against the seal, and saves and seals any
+  newer ones. A read-only journal with no seal is read as it is. Only the order of this work is
+  proved. Reading the seal, the check itself and recognizing such a journal are only tested.
 
-**Reports.** `steps` and `export` have one row for each completed step, `status` one for each step,
-`specimens` one for each specimen as they were started, and `readings` one for each raw reading, in
-order and with no others. A reading is taken to be replaced exactly when a later one fills the same
-position or background of the step that it's in, or was withdrawn with. The check behind a
-confirmation's "step complete" passes exactly when the step is. A command that fails prints no
-report, and doesn't exit with 0.
-
-The proofs stop at the write-ahead log and its files on one side, and at the text of each row on the
-other. They assume the claims of Stet's libraries.
+**Reports.**
+- `steps` and `export` have one row for each completed step, `status` one for each step, and
+  `readings` one for each raw reading, in order and with no others.
+- `specimens` has one row for each specimen, in the order that they were started. That it leaves
+  none out, and checks every one's records, is only tested.
+- A reading counts as replaced exactly when its step has a later one for the same position or
+  background. For a withdrawn reading, the later one has to have been withdrawn with it.
+- A confirmation finds its step complete exactly when it is.
+- A command that fails prints no report, and doesn't exit with 0.
 
 ## What's only tested
 - The log keeps confirmed readings through kills, power cuts and disk failures, even while it's
