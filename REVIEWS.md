@@ -77,3 +77,65 @@ README.md now calls these jobs only tested:
 - The seal is ignored (`seals.read`), or a shortened log passes it (`Audit.is_intact`).
 - A read-only journal that has a seal is taken for one that has none (`is_archive`), so a reading
   is shown before it's safe.
+
+## 2027-01-07, of 459cc33
+This review looked where the one above didn't. I found one more bug, which takes unlucky timing. I
+found no fault in recovery from a power cut. No code has changed, so the bug above is still there.
+
+### Bug: replacing a journal while `log` runs damages the one that takes its place
+**Input.** Two sound journals, and a link that's switched between them while readings come in:
+
+    spinner one start A --positions 1
+    spinner two start B --positions 1
+    spinner two background B NRM 0 0 0
+    spinner two log B NRM 1 1 2 3
+    ln -s one lab
+    (for i in $(seq 50); do spinner lab log A T$i 1 1 2 3 || break; done) &
+    sleep 0.1; ln -sfn two lab; wait
+    spinner two export B
+
+**The right answer** is that each reading goes into `one` or is refused, since `two` has no specimen
+A, and that B is exported. A confirmed reading is never lost (NOTES.md's rule 1), and README.md says
+that a reading is only accepted for a specimen that's started.
+
+**What it did.** In 50 of 200 tries, `two` was left damaged, and refused the export with exit
+code 3. In 19 of the 200, the reading had also been written into `two`. In the one that I followed:
+- `log` printed `logged A T25 position 1`, but `one` ends at T24. No command can show T25.
+- Removing readings.seal, as the message advises, brought B back. But `specimens`, `readings A` and
+  `start A` still exit with 3, with a message that blames a later release.
+
+It needs no link, and it's easier to hit in a large journal. With a million readings, I made a
+backup and withdrew a step. Then I began to log that step afresh, and 0.2 seconds later ran
+`mv lab lab.old; mv backup lab`. The reading was confirmed with exit code 0, and isn't in lab.old.
+The restored backup was refused as damaged. Even with its seal removed, none of that specimen's 20
+steps could be exported from it. README.md says to make a backup while no command is running, but
+doesn't say so of restoring, moving or switching a journal.
+
+### For the owner to decide
+I saw each of these happen, and don't count them as bugs.
+1. **One changed byte in an early record locks every specimen out,** even one that was started
+   later. The message is only "the journal is damaged". Removing readings.seal and readings.end
+   doesn't accept what's left, as NOTES.md suggests it would, so only a backup helps. The message is
+   the same if just the spare log file is 4 KB of zeros, though removing that file mends it.
+2. **`log` sometimes needs room for a copy of the whole journal, with no crash before it.** That was
+   3 of 400 commands in a row. With no room for the copy, the reading is refused with exit code 3,
+   and listings still work. README.md only mentions this need after an interrupted command.
+3. **If only readings.seal is read-only, one `log` stops the listings too.** It keeps the reading
+   and says to run it again, and then `specimens` exits with 3 until the seal can be written.
+
+### What I tried
+- About 45,000 power cuts, in 5,900 commands and 240 moves of the log. I replayed the built
+  program's traced writes on a model disk that keeps any mix of unsynced sectors, with up to two
+  more kills or cuts during recovery. Nothing confirmed or shown was lost, and a rerun logged once.
+  An earlier model also let an unsynced truncation zero a file's start but keep its length. That
+  left 3 of 27,000 journals refused as damaged. I took that for the model's fault.
+- About 4,800 runs with Ctrl-C or another signal, a failed or empty read, a failed open or lock, or
+  a disk error that persists. None lost or doubled a reading. The only wrong answer was "no specimen
+  of that name", after an empty read of a journal that had neither its seal nor readings.end.
+- Ten mixes of read-only files and folders, made by permissions. None gave a wrong listing.
+- Two older builds, each taking turns with this one on a journal. The exports agreed, and both
+  refused a corrected journal without changing it.
+- 48 spellings of numbers and positions, names that look like options, odd folder paths, hard and
+  symbolic links to the journal's files, and other files that have the log's names.
+
+I didn't try a real power cut, or two PCs sharing a network folder.
