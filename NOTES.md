@@ -16,6 +16,7 @@
 9. `status` calls a step complete exactly when it's exported.
 10. `next` never overwrites a reading, and never goes past the holder's last position.
 11. A reading logged with `next` counts toward its step exactly as one logged by number does.
+12. A confirmed reading is in the journal that accepted it, and no other.
 
 ## Other rules
 - A step that a crash interrupted stays incomplete until its missing readings are logged, and then it counts.
@@ -41,6 +42,7 @@
 - Each component has to be from -1e30 to 1e30, so that no mean can overflow.
 - Angles are in degrees, in the specimen's axes. Declination runs from +x toward +y, from 0 to under 360, and inclination is positive toward +z. An angle that's undefined is an empty cell.
 - A command waits for any other that's using the same journal.
+- A command's journal is the folder that its name leads to when the command opens it, which is before it waits for its turn. If the name leads nowhere at that instant, `start` creates a journal there, and any other command exits with 3.
 - If the disk doesn't confirm a write or its seal, the command exits with 3 and says to run it again. The reading may or may not have been kept.
 - A journal whose log files are both missing or emptied is damaged, and not new, while readings.end or readings.seal is there. Every command refuses it, `start` included, and changes nothing.
 - A record that no command could have logged at that point, such as a doubled one, is damage. Only `specimens` and its own specimen's commands notice it, unless it can't be decoded at all.

@@ -74,6 +74,12 @@ To back up a journal, copy its whole folder while no command is running, and res
 empty one. Its readings are private to the account that created it. Each command replays the whole
 journal, which takes under a second for a million readings.
 
+A command stays with the journal that it opened, even if that folder is then renamed or swapped, or a
+link to it is switched. So a reading that's confirmed during a swap may be in the journal that was
+moved away. Swapping two folders with `mv` takes two steps, and a `start` that comes between them
+creates a new journal under the free name. Don't copy files into a journal while a command is
+running, since nothing guards against that.
+
 The file readings.seal has the number of records that are known to be on disk, and one checksum of
 them all. A journal that doesn't begin with exactly those records is refused as damaged. If
 that happens, keep its files as they are, and restore a backup.
@@ -150,6 +156,8 @@ readings and corrections:
   damage. Journals from the first release can still be read.
 - Commands that run at the same time take turns, so two different readings with `next` never get the
   same position.
+- Whenever a journal is swapped for another, a command works on just one, and leaves the other as it
+  was.
 - A reading with `next` that's rerun after a kill, a power cut or a disk failure is logged once.
 - A damaged, shortened or emptied journal is refused and left as it is, in whichever file its log
   is. The check against the seal also refuses an older copy of the log, or one in another order.

@@ -1144,7 +1144,7 @@ fn Wear.cause(self) {
   }
 }
 
-const max_file_operations = 200
+const max_file_operations = 130
 
 // The other journal has A too, so it would accept each of these commands, with another answer.
 test "whenever a journal is swapped, a command works on just one of the two" with scenarios {
@@ -1181,7 +1181,7 @@ test "whenever a journal is swapped, a command works on just one of the two" wit
     }
 
     // One journal is untouched. The other is as if the command had been given a copy of it.
-    used = if outcome.stdout == run_on_copy(before[0], command).stdout { 0 } else { 1 }
+    used = if after[0] == before[0] { 1 } else { 0 }
     expect after[1 - used] == before[1 - used]
     expected = run_on_copy(before[used], command)
     expect (outcome.exit_code, outcome.stdout) == (0, expected.stdout)

@@ -12,9 +12,11 @@ import error
 import io
 import system
 import tasks
+import unix { FileInfo }
 import measurement/events { Event, Request }
 import measurement/runs { Name, Reading, Refusal, Run }
 import server/wal
+import ./folders { HeldFolder }
 import ./seals { Audit, Tally }
 
 const log_name = "readings"
@@ -54,6 +56,18 @@ fn access<T>(work: fn() -> T fails io.Error | error.Error) -> T fails Failure {
       io.Error(cause) => "{cause}"
       error.Error(cause) => cause.operator_message()
     })
+  }
+}
+
+// Locks the journal's folder. A command does all of its work with the result as its file ports, so
+// that it can't stray into another journal that takes this one's place.
+fn hold(folder: Path) -> HeldFolder fails Failure {
+  HeldFolder(folder, log_files + signs_of_records) catch e {
+    fail if e.reason is :missing | :not_folder {
+      Failure.no_journal
+    } else {
+      Failure.unavailable("{e}")
+    }
   }
 }
 
@@ -227,7 +241,7 @@ fn read_log(folder: Path, edit replay: Replay) -> Bool {
   true
 }
 
-// Replays the journal, for a caller that has locked it. It's only changed if it has records that
+// Replays the journal, for a caller that holds its folder. It's only changed if it has records that
 // aren't sealed, or lacks a file.
 fn replay_safely(folder: Path, scope: Scope) -> Replay fails Failure {
   claim if succeeds { result.scope == scope and is_safe(result.audit) }
@@ -293,10 +307,11 @@ pub fn load(folder: Path, specimen: Name) -> Run fails Failure | Refusal {
       and not replayed.entries.any(entry => entry.specimen == specimen)
   }
 
-  check_exists(folder)
-  _turn = access(() => io.lock("{folder}/"))
-  var found = replay_safely(folder, :only(specimen)).into_runs()
-  found.swap_remove(specimen) else fail Refusal.not_started
+  with Fs, Disk, FileInfo = hold(folder) {
+    check_exists(folder)
+    var found = replay_safely(folder, :only(specimen)).into_runs()
+    found.swap_remove(specimen) else fail Refusal.not_started
+  }
 }
 
 // Replays the journal, and returns every specimen's run, in the order that they were started.
@@ -312,9 +327,10 @@ pub fn load_all(folder: Path) -> Map<Name, Run> fails Failure {
       }
   }
 
-  check_exists(folder)
-  _turn = access(() => io.lock("{folder}/"))
-  replay_safely(folder, :all).into_runs()
+  with Fs, Disk, FileInfo = hold(folder) {
+    check_exists(folder)
+    replay_safely(folder, :all).into_runs()
+  }
 }
 
 // Logs what's requested, and returns once it's on disk. Starting a run creates the journal if need
@@ -356,31 +372,30 @@ pub fn record(folder: Path, specimen: Name, request: Request) -> Confirmation
   claim append.calls.size <= 1
   claim never uses wal.write except [append]
 
-  if request is :exactly(:started(_)) {
-    access(() => io.make_folders(folder))
-  } else {
-    check_exists(folder)
+  is_start = request is :exactly(:started(_))
+  if is_start { access(() => io.make_folders(folder)) }
+
+  with Fs, Disk, FileInfo = hold(folder) {
+    if not is_start { check_exists(folder) }
+    replay = replay_safely(folder, :only(specimen))
+    earlier = replay.audit.seen
+    var found = replay.into_runs()
+    entry = Entry { specimen, event: events.resolve(found.get(specimen), request) }
+
+    // A `BlockingLog` would be simpler, but only `run_writer` notes the log's length as it closes.
+    var log = access(() => wal.open_existing(folder, log_name, _ => true))
+    log.disable_checkpoints()
+    confirmation = with wal.Wal = edit log {
+      tasks.cancel_when(
+        () => append(found.swap_remove(specimen), entry),
+        () => wal.run_writer(_ => false, _ => true),
+      )
+    }
+
+    tally = if confirmation.was_repeat { earlier } else { earlier.followed_by(bytes.encode(entry)) }
+    seal(folder, tally) catch _ { fail Failure.unconfirmed }
+    confirmation
   }
-
-  _turn = access(() => io.lock("{folder}/"))
-  replay = replay_safely(folder, :only(specimen))
-  earlier = replay.audit.seen
-  var found = replay.into_runs()
-  entry = Entry { specimen, event: events.resolve(found.get(specimen), request) }
-
-  // A `BlockingLog` would be simpler, but only `run_writer` notes the log's length as it closes.
-  var log = access(() => wal.open_existing(folder, log_name, _ => true))
-  log.disable_checkpoints()
-  confirmation = with wal.Wal = edit log {
-    tasks.cancel_when(
-      () => append(found.swap_remove(specimen), entry),
-      () => wal.run_writer(_ => false, _ => true),
-    )
-  }
-
-  tally = if confirmation.was_repeat { earlier } else { earlier.followed_by(bytes.encode(entry)) }
-  seal(folder, tally) catch _ { fail Failure.unconfirmed }
-  confirmation
 }
 
 fn append(take run: Run?, entry: Entry) -> Confirmation fails Failure | Refusal {

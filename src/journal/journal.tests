@@ -205,3 +205,26 @@ test "a journal only needs the file that its log is in" {
   io.remove("lab/readings.1")
   expect load("lab", "A").positions == 2
 }
+
+test "a journal's folder can be spelled in any way" {
+  io.make_folders("lab/x")
+  folder = system.any_path(each("lab/", "./lab//", "lab/.", "lab/./", "lab/x/..", "/here/lab"))
+  _ = record_event(folder, "A", :started(2))
+  expect load(folder, "A").positions == 2 and load("lab", "A").positions == 2
+}
+
+test "a journal's file can be a link, unless it leads out of the folder" {
+  name = each("readings.0", "readings.1", "readings.end", "readings.seal")
+  first = reading(:position(1), 1.0)
+  _ = record_event("lab", "A", :started(2))
+  io.rename("lab/{name}", "lab/real")
+  file_details.make_symlink("./real", "lab/{name}")
+  _ = record_event("lab", "A", :measured(first))
+  expect load("lab", "A").readings == [first]
+
+  // The log does without a note of its length that it can't read.
+  if name == "readings.end" { return }
+  io.rename("lab/real", "outside")
+  file_details.make_symlink("../outside", "lab/real")
+  expect load("lab", "A") fails :unavailable(_)
+}
