@@ -962,6 +962,22 @@ test "a journal that has lost all its records doesn't pass for a new one" with s
   })
 }
 
+test "a copy that stopped partway is left alone, so that it can be finished" with scenarios {
+  with_specimen(() => {
+    measure("NRM", 1)
+    measure("AF10", 2)
+    log = written_part("lab/readings.0")
+    write_file("copy/readings.seal", read_file_bytes("lab/readings.seal") else panic("it's sealed"))
+    write_file("copy/readings.0", log[..300])
+    before = files_in("copy")
+    expect run_command("copy steps A").exit_code == 3
+    expect files_in("copy") == before
+
+    write_file("copy/readings.0", log)
+    expect run_command("copy steps A") == CommandResult { stdout: spinner("steps A") }
+  })
+}
+
 // Exchanges two of a log's readings, counted from 0. Each is a line, and has its step's name in it.
 fn swap_readings(file: Str, first: Int, second: Int) {
   var lines = written_part(file).split('\n').map(line => copy line), places = List<Int>()
