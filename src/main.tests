@@ -1083,14 +1083,64 @@ test "whatever becomes of the log's files, the journal is whole or is refused" (
       }
     }
 
+    files = files_in("lab")
     shown = run_command("lab readings A")
     expect (shown.exit_code, shown.stdout) == (0, readings)
       or (shown.exit_code, shown.stdout) == (3, "")
 
     // A write mustn't build on part of a journal either.
-    if run_command("lab start A --positions 2").exit_code != 3 {
+    if run_command("lab start A --positions 2").exit_code == 3 {
+      expect files_in("lab") == files
+    } else {
       expect spinner("readings A") == readings
     }
+  })
+}
+
+// What may have become of one of a journal's files.
+type Fate = kept | lost | emptied | older | cut | changed_early | changed_late | zeroed
+
+fn Fate.befall(self, path: Str, older: [u8]) {
+  var contents = written_part(path)
+  match self {
+    :kept => return
+    :lost => return remove_file(path)
+    :emptied => contents.clear()
+    :older => contents = copy older
+    :cut => contents.truncate(contents.size * 3 / 4)
+    :changed_early => contents[contents.size / 4] ^= 1
+    :changed_late => contents[contents.size * 3 / 4] ^= 1
+    :zeroed => contents = List.filled(4096, u8(0))
+  }
+
+  write_file(path, contents)
+}
+
+// Runs a scene once for each mix of fates of a journal's four files, short of losing them all.
+fn with_any_damage(scene: fn()) {
+  moves = each(0, 1)
+  fates = [
+    each(Fate.all),
+    each(Fate.kept, Fate.lost, Fate.emptied, Fate.zeroed),
+    each(Fate.kept, Fate.lost, Fate.older),
+    each(Fate.kept, Fate.lost, Fate.older),
+  ]
+  if fates.all(fate => fate is :lost) { return }
+  with_log_moved(moves, file => {
+    paths: List<Text> = [file, log_paths[1 - moves], "lab/readings.end", "lab/readings.seal"]
+    older = paths.map(path => read_file_bytes(path) else panic("the scene has that file"))
+    _ = spinner("log A NRM 2 4 6 8")
+    expect file_with_log() == file
+    for at, fate in fates { fate.befall(paths[at], older[at]) }
+    scene()
+  })
+}
+
+test "whichever files are missing or damaged, a refusal changes none" with scenarios {
+  command = each("steps A", "specimens", "log A AF10 next 1 2 3", "start B --positions 1")
+  with_any_damage(() => {
+    before = files_in("lab")
+    if run_command("lab {command}").exit_code == 3 { expect files_in("lab") == before }
   })
 }
 

@@ -249,6 +249,8 @@ fn replay_safely(folder: Path, scope: Scope) -> Replay fails Failure {
     every wal.read failed failure { failure.cause is :missing }
   }
 
+  // Opening the log can rewrite it, so it has to have been read and found intact first.
+  claim before wal.open_existing(_, _, _) { wal.read returned _ and check_intact returned _ }
   claim before seals.write(_, _) { is_synced() }
 
   check_not_emptied(folder)
