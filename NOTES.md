@@ -17,6 +17,7 @@
 10. `next` never overwrites a reading, and never goes past the holder's last position.
 11. A reading logged with `next` counts toward its step exactly as one logged by number does.
 12. A confirmed reading is in the journal that accepted it, and no other.
+13. A journal that's refused as damaged is left exactly as it was.
 
 ## Other rules
 - A step that a crash interrupted stays incomplete until its missing readings are logged, and then it counts.
@@ -44,7 +45,7 @@
 - A command waits for any other that's using the same journal.
 - A command's journal is the folder that its name leads to when the command opens it, which is before it waits for its turn. If the name leads nowhere at that instant, `start` creates a journal there, and any other command exits with 3.
 - If the disk doesn't confirm a write or its seal, the command exits with 3 and says to run it again. The reading may or may not have been kept.
-- A journal whose log files are both missing or emptied is damaged, and not new, while readings.end or readings.seal is there. Every command refuses it, `start` included, and changes nothing.
+- A journal whose log files are both missing or emptied is damaged, and not new, while readings.end or readings.seal is there. Every command refuses it, `start` included.
 - A record that no command could have logged at that point, such as a doubled one, is damage. Only `specimens` and its own specimen's commands notice it, unless it can't be decoded at all.
 - A log that doesn't begin with the records that readings.seal vouches for is damaged. Removing that file accepts what's left. A seal that's missing or damaged is no error, and is written again.
 - A listing or an export only writes to the journal if it has records that aren't sealed, or lacks one of its log files. If it then can't write, it exits with 3 and shows nothing. A read-only journal with no seal is read as it is.

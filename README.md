@@ -131,8 +131,8 @@ readings and corrections:
   to exactly what was encoded.
 - Whatever a command could have logged is accepted. A record that can't be decoded is rejected, and
   so is one of the named specimen's that no command could have logged at that point.
-- If reading the records fails, nothing is listed or exported. A missing file is allowed, if the
-  journal opens without it.
+- If reading the records fails, nothing is listed or exported.
+- The log is only opened for writing once it has been read and checked against the seal.
 - Before a command reports on the records, it checks them against the seal, and saves and seals any
   newer ones. A read-only journal with no seal is read as it is. Only the order of this work is
   proved. Reading the seal, the check itself and recognizing such a journal are only tested.
@@ -159,8 +159,9 @@ readings and corrections:
 - Whenever a journal is swapped for another, a command works on just one, and leaves the other as it
   was.
 - A reading with `next` that's rerun after a kill, a power cut or a disk failure is logged once.
-- A damaged, shortened or emptied journal is refused and left as it is, in whichever file its log
-  is. The check against the seal also refuses an older copy of the log, or one in another order.
+- A damaged, shortened or emptied journal is refused, in whichever file its log is. No file is then
+  changed, created or removed, whichever are missing. The check against the seal also refuses an
+  older copy of the log, or one in another order.
 - Reading the command line, which includes refusing `next` with `--replace`.
 - The words and numbers in each row and message, the layout of the tables, the marks in `readings`,
   the counts in `specimens`, and the magnitude, angles and scatter figures.

@@ -16,6 +16,7 @@ import unix { FileInfo }
 import measurement/events { Event, Request }
 import measurement/runs { Name, Reading, Refusal, Run }
 import server/wal
+import ./blanks { Blanks }
 import ./folders { HeldFolder }
 import ./seals { Audit, Tally }
 
@@ -228,26 +229,30 @@ fn seal(folder: Path, tally: Tally) {
   seals.write(folder, tally)
 }
 
-// Replays the log without changing it. Returns false if either of its files is missing, which
-// opening it mends unless the records were in that one.
+// Replays the log without changing it. Returns false if either of its files is missing, and was
+// read as the empty one that opening the log would put there.
 fn read_log(folder: Path, edit replay: Replay) -> Bool {
   claim replay.scope == old replay.scope
 
-  wal.read(folder, log_name, saved => replay.add(saved)) catch e {
-    if e.cause is :missing { return false }
-    fail e
+  var missing = List<Path>()
+  for file in log_files {
+    if not io.exists("{folder}/{file}") { missing.push("{folder}/{file}") }
   }
 
-  true
+  if missing.is_empty() {
+    wal.read(folder, log_name, saved => replay.add(saved))
+    return true
+  }
+
+  with Disk = Blanks { folder, missing } { wal.read(folder, log_name, saved => replay.add(saved)) }
+  false
 }
 
 // Replays the journal, for a caller that holds its folder. It's only changed if it has records that
 // aren't sealed, or lacks a file.
 fn replay_safely(folder: Path, scope: Scope) -> Replay fails Failure {
   claim if succeeds { result.scope == scope and is_safe(result.audit) }
-  claim if succeeds {
-    every wal.read failed failure { failure.cause is :missing }
-  }
+  claim if succeeds { wal.read never failed _ }
 
   // Opening the log can rewrite it, so it has to have been read and found intact first.
   claim before wal.open_existing(_, _, _) { wal.read returned _ and check_intact returned _ }
@@ -258,10 +263,8 @@ fn replay_safely(folder: Path, scope: Scope) -> Replay fails Failure {
   var found = Replay { scope, audit: Audit(sealed) }
 
   has_both_files = access(() => read_log(folder, edit found))
-  if has_both_files {
-    check_intact(found.audit)
-    if found.audit.seen == sealed { return found }
-  }
+  check_intact(found.audit)
+  if has_both_files and found.audit.seen == sealed { return found }
 
   // An interrupted command has left a record that may not be on disk, and the technician will rely
   // on it once it's been shown. Another sync wouldn't do: if one has failed, later ones succeed
@@ -297,7 +300,7 @@ fn wait_for_disk() {
 pub fn load(folder: Path, specimen: Name) -> Run fails Failure | Refusal {
   claim before Replay.into_runs(replayed) { is_safe(replayed.audit) }
   claim if succeeds {
-    (wal.read returned _ or wal.open_existing returned _)
+    wal.read returned _
       and last Replay.into_runs(replayed) returned _
       and replayed.scope == :only(specimen)
       and identical(some(result), replayed.runs.get(specimen))
@@ -320,7 +323,7 @@ pub fn load(folder: Path, specimen: Name) -> Run fails Failure | Refusal {
 pub fn load_all(folder: Path) -> Map<Name, Run> fails Failure {
   claim before Replay.into_runs(replayed) { is_safe(replayed.audit) }
   claim if succeeds {
-    (wal.read returned _ or wal.open_existing returned _)
+    wal.read returned _
       and last Replay.into_runs(replayed) returned _
       and identical(result, replayed.runs)
       and result.keys() == started(replayed.entries, :all)
