@@ -6,6 +6,7 @@ import server/scenarios {
   CommandResult, DiskFault, check_all_or_nothing, check_concurrent, main_host, power_loss,
   read_file, read_file_bytes, remove_file, run_command, set_disk_fault, write_file, start_command,
 }
+import server/wal { ended }
 
 // Runs a command on the journal lab, and expects it to succeed. Returns what it printed.
 fn spinner(arguments: Str) -> Text {
@@ -1141,6 +1142,41 @@ test "whichever files are missing or damaged, a refusal changes none" with scena
   with_any_damage(() => {
     before = files_in("lab")
     if run_command("lab {command}").exit_code == 3 { expect files_in("lab") == before }
+  })
+}
+
+// Expects a refusal that leaves the technician knowing what to do.
+fn expect_damage_advice(outcome: CommandResult) {
+  message = outcome.stderr
+  expect (outcome.exit_code, outcome.stdout) == (3, "")
+  expect message.contains("journal is damaged") or message.contains("journal may be damaged")
+  expect message.contains("keep its files") and message.contains("restore a backup")
+  if message.lower_ascii().cut_text("remov") is (before, some(_)) {
+    expect before.contains("copy the folder")
+  }
+}
+
+test "a changed byte, a zeroed spare or a stray record is reported with advice" with scenarios {
+  with_step_nearly_done(() => {
+    match each(0..3) {
+      0 => Fate.changed_early.befall("lab/readings.0", [])
+      1 => Fate.zeroed.befall("lab/readings.1", [])
+      else => main_host().run_function(() => {
+        var log = wal.open_blocking("lab", "readings", _ => true) catch e { panic("{e}") }
+        log.append("nonsense") catch e { panic("{e}") }
+        ended(log)
+      })
+    }
+
+    expect_damage_advice(run_command("lab specimens"))
+  })
+}
+
+test "files that aren't a journal's are reported with advice" with scenarios {
+  scenarios.run(main, autostart: false, () => {
+    text = "This is not a journal, and it is long enough not to be taken for an empty one.\n"
+    for file in log_paths { write_file(file, text) }
+    expect_damage_advice(run_command("lab specimens"))
   })
 }
 
