@@ -1172,6 +1172,22 @@ test "a changed byte, a zeroed spare or a stray record is reported with advice" 
   })
 }
 
+test "every refusal for damage gives advice, and any way out that it offers works" with scenarios {
+  command = each("lab steps A", "lab start B --positions 1")
+  with_any_damage(() => {
+    outcome = run_command(command)
+    if outcome.exit_code != 3 { return }
+    expect_damage_advice(outcome)
+
+    (_, some(offered)) = outcome.stderr.cut_text("remove ") else return
+    for (name, _) in files_in("lab") {
+      if offered.contains(name) { remove_file("lab/{name}") }
+    }
+
+    expect run_command(command).exit_code == 0
+  })
+}
+
 test "files that aren't a journal's are reported with advice" with scenarios {
   scenarios.run(main, autostart: false, () => {
     text = "This is not a journal, and it is long enough not to be taken for an empty one.\n"
