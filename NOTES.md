@@ -47,5 +47,7 @@
 - If the disk doesn't confirm a write or its seal, the command exits with 3 and says to run it again. The reading may or may not have been kept.
 - A journal whose log files are both missing or emptied is damaged, and not new, while readings.end or readings.seal is there. Every command refuses it, `start` included.
 - A record that no command could have logged at that point, such as a doubled one, is damage. Only `specimens` and its own specimen's commands notice it, unless it can't be decoded at all.
-- A log that doesn't begin with the records that readings.seal vouches for is damaged. Removing that file accepts what's left. A seal that's missing or damaged is no error, and is written again.
+- A log that doesn't begin with the records that readings.seal vouches for is damaged. A seal that's missing or damaged is no error, and is written again.
+- Every refusal for damage says that the journal is or may be damaged, and to keep its files and restore a backup. It only offers removing a file after saying to copy the folder.
+- Removing readings.seal accepts what's left only if the log passes its own checks, and just differs from the seal. If it's shorter than readings.end says, that file has to go too. The message offers the removal in just those two cases. It doesn't help with a changed byte in an early record, a spoiled spare log file, emptied log files or a record that makes no sense.
 - A listing or an export only writes to the journal if it has records that aren't sealed, or lacks one of its log files. If it then can't write, it exits with 3 and shows nothing. A read-only journal with no seal is read as it is.

@@ -81,8 +81,14 @@ creates a new journal under the free name. Don't copy files into a journal while
 running, since nothing guards against that.
 
 The file readings.seal has the number of records that are known to be on disk, and one checksum of
-them all. A journal that doesn't begin with exactly those records is refused as damaged. If
-that happens, keep its files as they are, and restore a backup.
+them all. A journal that doesn't begin with exactly those records is refused as damaged, and so is
+one whose log fails its own checks.
+
+**If a journal is refused as damaged,** the command has left it exactly as it was. Keep its files,
+and restore a backup. If the log is sound, but has lost its end or differs from the seal, the message
+also offers to go on with what's left. Copy the folder first, and then remove the files that it
+names: readings.seal, and readings.end too if that shows the loss. Whatever is missing is then gone
+for good. Removing them doesn't help with other damage, such as a changed byte in an early record.
 
 ## What's proved
 The proofs cover what happens between reading the command line and wording the output. They assume
@@ -162,6 +168,7 @@ readings and corrections:
 - A damaged, shortened or emptied journal is refused, in whichever file its log is. No file is then
   changed, created or removed, whichever are missing. The check against the seal also refuses an
   older copy of the log, or one in another order.
+- Each refusal for damage says what to do, and any removal that it offers lets the command work.
 - Reading the command line, which includes refusing `next` with `--replace`.
 - The words and numbers in each row and message, the layout of the tables, the marks in `readings`,
   the counts in `specimens`, and the magnitude, angles and scatter figures.

@@ -42,9 +42,29 @@ fn explain_refusal(refusal: Refusal) -> Text {
   }
 }
 
+table describe(damage: journal.Damage) -> Str {
+  :emptied     => "is damaged: readings.0 and readings.1 have lost their records"
+  :unreadable  => "is damaged: readings.0 or readings.1 has something that can't be read"
+  :cut_short   => "is damaged: it has lost its end"
+  :bad_record  => "may be damaged: it has a record that makes no sense to this release"
+  :unlike_seal => "is damaged: it doesn't have the records that were confirmed"
+}
+
+fn explain_damage(damage: journal.Damage) -> Text {
+  advice = "the journal {describe(damage)}, so keep its files and restore a backup"
+  if damage is :bad_record {
+    return "{advice}. If a later release has used it, try that one first"
+  }
+
+  obstacles = damage.obstacles()
+  if obstacles.is_empty() { return advice }
+  "{advice}. Or copy the folder, and then remove {obstacles.join(" and ")} to go on with what's left"
+}
+
 fn explain_failure(failure: journal.Failure) -> Text {
   match failure {
     :no_journal => "there's no journal in that folder"
+    :damaged(damage) => explain_damage(damage)
     :unavailable(reason) => reason
     :unconfirmed => "the disk didn't confirm the write, so run the same command again"
   }

@@ -885,6 +885,7 @@ test "a lost end is still noticed after a power cut" with scenarios {
     write_file(file, contents[..within_last_record])
     outcome = run_command("lab readings A")
     expect (outcome.exit_code, outcome.stdout) == (3, "")
+    expect outcome.stderr.contains("remove readings.end and readings.seal to go on")
   })
 }
 
@@ -956,8 +957,11 @@ test "a journal that has lost all its records doesn't pass for a new one" with s
     note = read_file_bytes("lab/readings.end")
 
     for command in ["lab steps A", Action.finish_step.arguments, "lab start A --positions 2"] {
-      expect run_command(command)
-        == failure(3, "the journal is damaged: readings.0 and readings.1 have lost their records")
+      expect run_command(command) == failure(
+        3,
+        "the journal is damaged: readings.0 and readings.1 have lost their records, "
+          + "so keep its files and restore a backup",
+      )
       expect log_contents() == files and read_file_bytes("lab/readings.end") == note
     }
   })
@@ -1168,7 +1172,9 @@ test "a changed byte, a zeroed spare or a stray record is reported with advice" 
       })
     }
 
-    expect_damage_advice(run_command("lab specimens"))
+    outcome = run_command("lab specimens")
+    expect_damage_advice(outcome)
+    expect not outcome.stderr.contains("remove")
   })
 }
 

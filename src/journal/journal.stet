@@ -45,18 +45,46 @@ claim every entry: Entry {
 // An event, the run that includes it, and whether it was in the journal already.
 pub data Confirmation { event: Event, run: Run, was_repeat: Bool }
 
+// Why a journal can't be trusted.
+pub type Damage =
+  | emptied
+  | unreadable  // It fails the log's own checks.
+  | cut_short   // It's shorter than the log noted.
+  | bad_record  // A later release could have written it.
+  | unlike_seal
+
+// Returns the files that only stand in the way of going on with what's left of the journal.
+pub fn Damage.obstacles(self) -> List<Text> {
+  match self {
+    :cut_short => [length_note, seals.file_name]
+    :unlike_seal => [seals.file_name]
+    :emptied | :unreadable | :bad_record => []
+  }
+}
+
 pub type Failure =
   | no_journal
+  | damaged(Damage)
   | unavailable(reason: Text)  // Nothing was logged.
   | unconfirmed                // The event may or may not be in the journal.
 
-// Runs file operations that log nothing, and reports their failures as one kind.
+// The log gives all damage the same cause, so only its words tell the kinds apart.
+fn failure_of_log(failure: error.Error) -> Failure {
+  claim (result is :damaged(_)) == (failure.cause is :damaged)
+
+  words = failure.operator_message()
+  if failure.cause is not :damaged { return :unavailable(words) }
+  if words.contains("is cut short") { return :damaged(:cut_short) }
+  :damaged(if words.contains("can't replay") { :bad_record } else { :unreadable })
+}
+
+// Runs file operations that log nothing, and reports their failures as the journal's.
 fn access<T>(work: fn() -> T fails io.Error | error.Error) -> T fails Failure {
   work() catch e {
-    fail Failure.unavailable(match e {
-      io.Error(cause) => "{cause}"
-      error.Error(cause) => cause.operator_message()
-    })
+    fail match e {
+      io.Error(cause) => Failure.unavailable("{cause}")
+      error.Error(cause) => failure_of_log(cause)
+    }
   }
 }
 
@@ -95,19 +123,13 @@ fn check_not_emptied(folder: Path) {
     }
   }
 
-  fail Failure.unavailable(
-    "the journal is damaged: {log_files.join(" and ")} have lost their records"
-  )
+  fail Failure.damaged(:emptied)
 }
 
 fn check_intact(audit: Audit) {
   claim succeeds == audit.is_intact()
 
-  if audit.is_intact() { return }
-  fail Failure.unavailable(
-    "the journal is damaged: it doesn't have the records that were confirmed. Restore a backup, or "
-      + "remove {seals.file_name} to go on with what's left"
-  )
+  if not audit.is_intact() { fail Failure.damaged(:unlike_seal) }
 }
 
 // The specimens whose runs are to be rebuilt. Only their records are checked against the rules.
@@ -272,7 +294,7 @@ fn replay_safely(folder: Path, scope: Scope) -> Replay fails Failure {
   var recovered = Replay { scope, audit: Audit(sealed) }
   var log = wal.open_existing(folder, log_name, saved => recovered.add(saved)) catch e {
     if has_both_files and is_archive(sealed, e) { return found }
-    fail Failure.unavailable(e.operator_message())
+    fail failure_of_log(e)
   }
 
   check_intact(recovered.audit)

@@ -107,9 +107,9 @@ test "a record that makes no sense is damage, and isn't skipped" {
   log.append(saved)
   ended(log)
 
-  expect load("lab", "A") fails :unavailable(_)
-  expect load_all("lab") fails :unavailable(_)
-  expect record_event("lab", "A", :started(2)) fails :unavailable(_)
+  expect load("lab", "A") fails :damaged(:bad_record)
+  expect load_all("lab") fails :damaged(:bad_record)
+  expect record_event("lab", "A", :started(2)) fails :damaged(:bad_record)
 }
 
 test "loading every run finds damage that other specimens' commands don't" {
@@ -123,9 +123,9 @@ test "loading every run finds damage that other specimens' commands don't" {
   ended(log)
 
   // The first of these checks records that aren't sealed yet, and A's load then seals them.
-  expect load_all("lab") fails :unavailable(_)
+  expect load_all("lab") fails :damaged(:bad_record)
   expect load("lab", "A").positions == 2
-  expect load_all("lab") fails :unavailable(_)
+  expect load_all("lab") fails :damaged(:bad_record)
 }
 
 test "a correction that's doubled is damage, and isn't taken for a repeat" {
@@ -138,7 +138,7 @@ test "a correction that's doubled is damage, and isn't taken for a repeat" {
   log.append(saved_for_a(:corrected(corrections[last])))
   ended(log)
 
-  expect load("lab", "A") fails :unavailable(_)
+  expect load("lab", "A") fails :damaged(:bad_record)
 }
 
 // The first release wrote these files. Never make them again, since labs have journals like it.
