@@ -486,6 +486,19 @@ test "next completes a step, and is confirmed again if it's rerun" with scenario
   })
 }
 
+fn already_counted(position: Int) -> Text {
+  "those values are already in position {position} (a new reading needs its number typed)"
+}
+
+test "next that's rerun too late doesn't complete the step" with scenarios {
+  with_specimen(() => {
+    run_all(["log A T next 1 2 3", "background A T 0 0 0"])
+    expect_refusal("log A T next 1 2 3", already_counted(1))
+    expect exported().is_empty()
+    expect spinner("log A T 2 1 2 3") == "logged A T position 2 (step complete)\n"
+  })
+}
+
 test "only a position is read as next, and the help says so" with scenarios {
   scenarios.run(main, autostart: false, () => {
     _ = spinner("start next --positions 2")
