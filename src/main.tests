@@ -1549,6 +1549,13 @@ fn expect_next(edit model: Model, step: Step, value: i8) {
       expect outcome == failure(1, "that step has a reading in every position")
       return
     }
+
+    for place in 1..=specimen.positions {
+      if model.counted(step, place) is some(at) and model.kept[at].attempt.value == value {
+        expect outcome == failure(1, already_counted(place))
+        return
+      }
+    }
   }
 
   expect model.log(attempt) == 0

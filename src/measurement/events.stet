@@ -37,6 +37,12 @@ pub fn resolve(run: read Run?, request: Request) -> Event fails Refusal {
     result is :measured(_) and (may_follow(run, result) or is_in_effect(run, result))
   }
 
+  // However late it's rerun, `next` can't make one reading count in two positions.
+  claim if succeeds and request is :next(step, moment) and may_follow(run, result) {
+    run is some(begun)
+      and every position: Position { begun.latest(step, :position(position)) != moment }
+  }
+
   match (run, request) {
     (_, :exactly(event)) => event
     (none, :next(_, _)) => fail Refusal.not_started
