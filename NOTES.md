@@ -1,7 +1,6 @@
 # Notes
 
 ## Open questions
-- **Should `next` with the very same values twice in a row be one reading or two?** The ticket's words make it two. But a command is run again after a crash, and that would double the reading, and could complete a step with a position that was never read (rules 1 and 2). So here it's one, and a position that really has the same three values as the one just before needs its number typed.
 - **Should a scatter that's exactly halfway on paper always round up?** It's worked out in floating point, which can land just below: a background of -3 4 -9 with positions 0 1 0 and 26 -25 78 is 81.25%, and prints as `81.2%`. Mending that would change some existing journals' figures by 0.1, so it's left as it is.
 
 ## Rules that must always hold
@@ -18,6 +17,7 @@
 11. A reading logged with `next` counts toward its step exactly as one logged by number does.
 12. A confirmed reading is in the journal that accepted it, and no other.
 13. A journal that's refused as damaged is left exactly as it was.
+14. `next` never records values that already count in one of that step's positions.
 
 ## Other rules
 - A step that a crash interrupted stays incomplete until its missing readings are logged, and then it counts.
@@ -32,7 +32,8 @@
 - A step's readings may come in any order, even between another step's.
 - Logging the same values again for a position or a background succeeds and adds nothing. Different values are refused without `--replace`, and `--replace` is refused if there's nothing to replace.
 - In `log`, `next` stands for the lowest position that the step needs, and never for the background. It's refused if the step needs no position. With `--replace` it's a mistake in the command line, as is any other word for a position.
-- `next` is a repeat only if the last thing recorded for its specimen is what this same command would have logged: these values, in the position that the step then needed first. It then records nothing, and confirms that position as `already logged`, even if the step now has every position. The journal doesn't say whether a number or `next` was typed, so that makes no difference.
+- `next` is a repeat only if the last thing recorded for its specimen is what this same command would have logged: these values, in the position that the step then needed first. It then records nothing, and confirms that position as `already logged`, even if the step now has every position. The journal doesn't say whether a number or `next` was typed, so that makes no difference. So `next` with the same values twice in a row is one reading.
+- Unless it's a repeat, `next` is refused if its three values equal those that count in any position of the step, and the message names the lowest. Values are compared as numbers, so 1.0 equals 1 and -0 equals 0. Backgrounds, and replaced or withdrawn readings, aren't compared. If the step has every position, that's the reason given. Positions whose numbers are typed may have equal values.
 - A step has the readings that are now under its name, replaced ones included and withdrawn ones not.
 - `rename` is refused if the old name has no readings, if the names are the same, or if both have a background or the same position, even with equal values. `withdraw` is refused if the step has no readings. `restore` is refused if the name has no withdrawal left to undo, or has readings now.
 - A withdrawal stays with the name that it was made under, even if that name's later readings are renamed. `restore` undoes the latest one first.

@@ -55,9 +55,11 @@ journal, and may need room for a copy of it.
 **To save counting,** type `next` for the position. The confirmation gives its number, and you can
 mix numbers and `next` within a step. It never stands for the background, and is refused once the
 step has every position. If the last thing recorded for the specimen is what this same command would
-have logged, it's taken for a rerun and confirmed as `already logged`. So after a crash, rerun it
-before you record anything else for that specimen. If a position really has the same three values as
-the one just before, type its number.
+have logged, it's taken for a rerun and confirmed as `already logged`. Otherwise it's refused if
+its three values already count in one of the step's positions. So if a position really has the same
+values as another, type its number. A late rerun is only caught while the first reading still counts
+in that step. Once that has been replaced, withdrawn or renamed away, the rerun is logged as a new
+reading. So after a crash, rerun a command before you record anything else for that specimen.
 
 **To correct a reading,** add `--replace` to `log`, with the position's number, or to `background`.
 The old one stays in the journal, but no longer counts.
@@ -123,9 +125,11 @@ readings and corrections:
 - A reading is accepted exactly when the specimen is started, the holder has that position, and
   either the step has nothing there yet or, with `--replace`, has something different. If it's
   already the reading that counts, it's confirmed as a repeat. Anything else is refused.
-- `next` stands for the first position that `status` finds missing, and is refused if there's none.
-  The one exception is a rerun, which is confirmed as a repeat. `next` never overwrites a reading,
-  stands for the background or goes past the holder's last position.
+- `next` stands for the first position that `status` finds missing. It's refused if there's none, or
+  else if its values count in one of the step's positions, and then the lowest of those is given.
+  The one exception is an immediate rerun, which is confirmed as a repeat.
+- `next` never overwrites a reading, stands for the background, goes past the holder's last position
+  or records values that already count in one of the step's positions.
 - A reading with `next` becomes the very record that typing the number would make, so it counts in
   the same way. Giving it again straight afterward is a repeat, and logs nothing.
 - A reading or a correction is confirmed only after the storage library has said that it's on disk,

@@ -33,6 +33,8 @@ fn explain_refusal(refusal: Refusal) -> Text {
       "that was already read as {moment.x} {moment.y} {moment.z} (to change it, add --replace)"
     :nothing_to_replace => "there's no such reading to replace"
     :no_position_needed => "that step has a reading in every position"
+    :already_counted(position) =>
+      "those values are already in position {position} (a new reading needs its number typed)"
     :no_readings => "that step has no readings"
     :same_name => "the old and new names are the same"
     :both_read(:background) => "both steps have a background"

@@ -28,6 +28,7 @@ pub type Refusal =
   | already_read(Raw)
   | nothing_to_replace
   | no_position_needed
+  | already_counted(Position)
   | no_readings
   | same_name
   | both_read(Slot)
@@ -122,6 +123,14 @@ fn Run.counted(self, step: Name, slot: Slot) -> Raw? {
   claim identical(result, @latest(step, slot))
 
   @readings[try @filing.newest(:under(step), slot)].moment
+}
+
+// Returns the positions in which the step has a reading, in no particular order.
+fn Run.positions_read(self, step: Name) -> List<Position> {
+  claim every position: Position { result.has(position) == @was_read(step, :position(position)) }
+
+  @filing.slots_in(:under(step))
+    .filter_map(slot => if slot is :position(position) { position } else { none })
 }
 
 // Decides whether a technician's reading should be logged. Returns false if it's there already, so

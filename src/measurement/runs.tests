@@ -93,32 +93,50 @@ test "next stays in the position that it has just filled with the same values" {
   }
 }
 
-test "next takes equal values for a new reading if it can't just have logged them" {
+test "next refuses values that count in a position, if it can't just have logged them" {
   same = along_x(1.0)
   var run = Run(4)
 
-  // They're in a position that wasn't due, in the background, or in another step.
-  for earlier in [
-    reading("NRM", :position(4), 1.0),
-    reading("NRM", :background, 1.0),
-    reading("AF10", :position(1), 1.0),
-  ] {
-    run.add(earlier)
-    expect run.next_position("NRM", same) == 1
-  }
+  // They're in a position that wasn't due.
+  run.add(reading("NRM", :position(4), 1.0))
+  expect run.next_position("NRM", same) fails :already_counted(4)
 
   // They replaced a reading.
   run.add(reading("NRM", :position(1), 2.0))
   run.add(reading("NRM", :position(1), 1.0))
-  expect run.next_position("NRM", same) == 2
+  expect run.next_position("NRM", same) fails :already_counted(1)
 
-  // Something has been recorded since.
+  // They were just logged in turn, until something else is recorded.
   run.add(reading("NRM", :position(2), 1.0))
+  expect run.next_position("NRM", same) == 2
   if each(false, true) {
     run.add(reading("AF10", :background, 5.0))
   } else {
-    run.correct(:withdraw("AF10"))
+    run.correct(:rename("NRM", "X"))
+    run.correct(:rename("X", "NRM"))
   }
 
-  expect run.next_position("NRM", same) == 3
+  expect run.next_position("NRM", same) fails :already_counted(1)
+
+  run.add(reading("NRM", :position(3), 3.0))
+  expect run.next_position("NRM", same) fails :no_position_needed
+}
+
+test "next doesn't compare a background, another step, or a replaced or withdrawn reading" {
+  var run = Run(4)
+  run.add(reading("NRM", :position(4), 1.0))
+  run.correct(:withdraw("NRM"))
+  run.add(reading("NRM", :position(1), 1.0))
+  run.add(reading("NRM", :position(1), 2.0))
+  for earlier in [reading("NRM", :background, 1.0), reading("AF10", :position(1), 1.0)] {
+    run.add(earlier)
+    expect run.next_position("NRM", along_x(1.0)) == 2
+  }
+}
+
+test "next compares all three values, as numbers" {
+  var run = Run(4)
+  run.add(reading("NRM", :position(3), 0.0))
+  expect run.next_position("NRM", along_x(-0.0)) fails :already_counted(3)
+  expect run.next_position("NRM", Vector { x: 0.0, y: 0.0, z: 5e-324 }) == 1
 }

@@ -59,9 +59,7 @@ pub fn Run.standing(self, step: Name) -> Standing {
     return :complete(moments.scatter(found, holder))
   }
 
-  present = @filing.slots_in(:under(step))
-    .filter_map(slot => if slot is :position(position) { position } else { none })
-  :incomplete(find_gaps(present.sorted(), @positions), background is none)
+  :incomplete(find_gaps(@positions_read(step).sorted(), @positions), background is none)
 }
 
 // `status` shows the first of these lists, and `export` the second.
