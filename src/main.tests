@@ -499,6 +499,29 @@ test "next that's rerun too late doesn't complete the step" with scenarios {
   })
 }
 
+test "a moment that's zero on paper has no direction" with scenarios {
+  with_specimen(() => {
+    expect spinner("log A T next 0.1 0.1 0.1")
+      == "logged A T position 1 (step incomplete: 1 of 2 positions, no background)\n"
+    expect spinner("background A T 0.15 0.15 0.15")
+      == "logged A T background (step incomplete: 1 of 2 positions, background read)\n"
+    expect_refusal("log A T next 0.1 0.1 0.1", already_counted(1))
+    expect spinner("log A T next 0.2 0.2 0.2") == "logged A T position 2 (step complete)\n"
+    expect spinner("export A") == "step,x,y,z,magnitude,declination,inclination\nT,0,0,0,0,,\n"
+    expect spinner("status A") == "T complete\n"
+    expect spinner("steps A").lines()[1..]
+      == ["T     0.0000e+00  0.0000e+00  0.0000e+00  0.0000e+00"]
+  })
+}
+
+test "a moment that's vertical on paper has no declination" with scenarios {
+  with_specimen(() => {
+    run_all(["log A T 1 0.1 0.1 5", "log A T 2 0.2 0.2 5", "background A T 0.15 0.15 0"])
+    expect spinner("export A").lines()[1..] == ["T,0,0,5,5,,90"]
+    expect spinner("status A") == "T complete, scatter 1.4% 1.4%\n"
+  })
+}
+
 test "only a position is read as next, and the help says so" with scenarios {
   scenarios.run(main, autostart: false, () => {
     _ = spinner("start next --positions 2")
