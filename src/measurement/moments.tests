@@ -10,6 +10,41 @@ test "a specimen that reads like the empty holder has no moment" (x: i32, y: i32
   expect corrected([holder; 6], holder) == Vector { x: 0.0, y: 0.0, z: 0.0 }
 }
 
+// The power of ten that an instrument's last digit stands for.
+type Unit = Int where -300 <= it <= 20
+
+fn typed(digits: Int, unit: Unit) -> F64 {
+  "{digits}e{unit}".to_float() else panic("it's a number")
+}
+
+// Returns the reading with its components moved this many axes along.
+fn turned(parts: [F64; 3], turns: Int) -> Raw {
+  raw(parts[turns % 3], parts[(turns + 1) % 3], parts[(turns + 2) % 3])
+}
+
+test "a component is zero exactly if it is on paper, in any unit" (
+  others: List<i16>,
+  holder: i16,
+  unit: Unit,
+) {
+  // The last position brings the sum to what cancels the background, or one digit away.
+  excess = each(-1, 0, 1)
+  turns = each(0..3)
+  last = Int(holder) * (others.size + 1) - others.sum(digits => Int(digits)) + excess
+  values = (others.map(digits => Int(digits)) + [last]).map(digits => typed(digits, unit))
+  background = typed(holder, unit)
+
+  var sum = 0.0
+  for value in values { sum += value }
+  expected = if excess == 0 { 0.0 } else { sum / F64(values.size) - background }
+
+  // The other components are far larger and far smaller, and neither has any bearing on this one.
+  (large, small) = ((2.0).powi(90), (2.0).powi(-1020))
+  readings = values.map(value => turned([value, large, small], turns))
+  expect corrected(readings, turned([background, 0.0, 0.0], turns))
+    == turned([expected, large, small], turns)
+}
+
 test "the largest readings don't overflow" {
   largest = raw(max_component, max_component, max_component)
   expect corrected([largest; 4], -largest) == largest * 2.0
