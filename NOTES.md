@@ -7,7 +7,7 @@
 1. A reading that was confirmed or shown to me is never lost, changed, doubled or reordered, whatever crashes. One that was refused is never kept.
 2. I never see a step listed or exported unless every holder position and its background were read.
 3. Every step that I did finish is listed and exported, once, under its present name, unless I've withdrawn it.
-4. A step's moment is the mean of its position readings minus its background, component by component. No other step's or specimen's readings affect it.
+4. A step's moment is the mean of its position readings minus its background, component by component, unless that's only rounding noise. No other step's or specimen's readings affect it.
 5. A slip of mine can't silently overwrite a reading.
 6. If the journal is damaged, I'm told, and not given part of it as if it were all.
 7. No correction loses, changes or reorders a raw reading, or puts one in another's place. A withdrawn reading counts toward nothing.
@@ -41,6 +41,7 @@
 - A correction is a repeat only if it's the last thing recorded for its specimen. It then records nothing, and prints its line with `already ` in front.
 - `readings` shows every raw reading under the name that it was logged with, and marks it with whichever apply of `replaced`, `withdrawn` and `now NAME`. NAME is the name that it's under, or was withdrawn under, if that differs.
 - `status` and `specimens` cover the steps that have readings. A scatter figure that comes out exactly halfway in floating point rounds up. It's rounded before it's compared with 999.9, so 999.94 prints as `999.9%`, and `>999.9%` begins at 999.95. A moment is zero only if the export gives its magnitude as 0.
+- A corrected component is 0 if its size is under 1e-12 times the largest size of that same component among the step's counted positions and background. The magnitude, angles and scatter follow from that in every report. Raw readings are never changed.
 - Each component has to be from -1e30 to 1e30, so that no mean can overflow.
 - Angles are in degrees, in the specimen's axes. Declination runs from +x toward +y, from 0 to under 360, and inclination is positive toward +z. An angle that's undefined is an empty cell.
 - A command waits for any other that's using the same journal.

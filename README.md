@@ -47,6 +47,9 @@ distance from the mean of the positions, as a percentage of the corrected moment
 that stands out may have been seated wrongly. Above 999.9 it prints as `>999.9%`, and a zero moment
 has none.
 
+A corrected component is reported as 0 if it's under 1e-12 times the largest size of that component
+in the step's positions and background, so that rounding noise doesn't get a direction.
+
 A reading or a correction is on disk by the time that it's confirmed. **After a crash,** run the
 last command again: it's never logged twice. `readings` shows how far you got, and whatever it shows
 is on disk too. To make sure of that, the first command after an interrupted one has to write to the
@@ -103,7 +106,8 @@ readings and corrections:
 - The completed steps are exactly those with a reading in every position and a background. Each
   appears once, in the order of the earliest reading that it has.
 - A step's moment is the mean of its own latest reading in each position, minus its own latest
-  background, component by component, in 64-bit floating point.
+  background, component by component, in 64-bit floating point. A component is 0 instead exactly when
+  one of those readings has that component more than 1e12 times as large.
 - `status` finds a step complete exactly when it's among those exported. For any other step, it
   finds exactly the missing positions, as the fewest ranges in rising order, and whether the
   background is missing.
@@ -173,6 +177,7 @@ readings and corrections:
   changed, created or removed, whichever are missing. The check against the seal also refuses an
   older copy of the log, or one in another order.
 - Each refusal for damage says what to do, and any removal that it offers lets the command work.
+- A component that's zero on paper comes out as 0, in units as small as 1e-300.
 - Reading the command line, which includes refusing `next` with `--replace`.
 - The words and numbers in each row and message, the layout of the tables, the marks in `readings`,
   the counts in `specimens`, and the magnitude, angles and scatter figures.

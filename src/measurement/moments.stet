@@ -5,6 +5,11 @@ pub module
 // could overflow to infinity.
 const max_component = 1e30
 
+// A corrected component is only rounding noise if a reading's is more than this many times its
+// size. Multiplying by this is exact for the tiniest values, where multiplying by 1e-12 would
+// underflow.
+const noise_ratio = 1e12
+
 // A magnetic moment in the specimen's axes, in whatever unit the instrument gives.
 pub data Vector { x: F64, y: F64, z: F64 }
 pub Vector is vector
@@ -20,9 +25,11 @@ spec fn total(values: [F64]) -> F64 {
   total(values[..values.size - 1]) + last
 }
 
-// The spec's rule for one component, in floating point.
-spec fn mean_minus(values: [F64], background: F64) -> F64 {
-  total(values) / F64(values.size) - background
+// The rule for one component, in floating point.
+spec fn component(values: [F64], background: F64) -> F64 {
+  difference = total(values) / F64(values.size) - background
+  is_noise = (values + [background]).any(value => difference.abs() * noise_ratio < value.abs())
+  if is_noise { 0.0 } else { difference }
 }
 
 fn mean(readings: [Raw]) -> Vector {
@@ -44,15 +51,30 @@ fn mean(readings: [Raw]) -> Vector {
   sum / F64(readings.size)
 }
 
+// Returns 0 if the difference is only noise beside the values that it came from.
+fn without_noise(difference: F64, values: [F64], background: F64) -> F64 {
+  limit = difference.abs() * noise_ratio
+  if background.abs() > limit or values.any(value => value.abs() > limit) {
+    0.0
+  } else {
+    difference
+  }
+}
+
 // Returns the mean of the readings, with the background subtracted.
 pub fn corrected(readings: [Raw], background: Raw) -> Vector {
   require readings.size > 0
 
-  claim identical(result.x, mean_minus(readings.map(reading => reading.x), background.x))
-  claim identical(result.y, mean_minus(readings.map(reading => reading.y), background.y))
-  claim identical(result.z, mean_minus(readings.map(reading => reading.z), background.z))
+  claim identical(result.x, component(readings.map(reading => reading.x), background.x))
+  claim identical(result.y, component(readings.map(reading => reading.y), background.y))
+  claim identical(result.z, component(readings.map(reading => reading.z), background.z))
 
-  mean(readings) - background
+  difference = mean(readings) - background
+  Vector {
+    x: without_noise(difference.x, readings.map(reading => reading.x), background.x),
+    y: without_noise(difference.y, readings.map(reading => reading.y), background.y),
+    z: without_noise(difference.z, readings.map(reading => reading.z), background.z),
+  }
 }
 
 // Returns each reading's distance from their mean, as a percentage of the corrected moment's

@@ -45,6 +45,18 @@ test "a component is zero exactly if it is on paper, in any unit" (
     == turned([expected, large, small], turns)
 }
 
+test "a component is noise only if it's under 1e-12 of the largest, of either sign" {
+  unit = each(1.0, -1.0, 5e-324)
+  zero = raw(0.0, 0.0, 0.0)
+  for (largest, x) in [(1e12, unit), (1e12 + 1.0, 0.0)] {
+    large = raw(largest * unit, 0.0, 0.0)
+    less = raw((largest - 1.0) * unit, 0.0, 0.0)
+    expect corrected([large], less).x.bits() == x.bits()
+    expect corrected([less], large).x.bits() == (0.0 - x).bits()
+    expect corrected([less, -large, raw(4.0 * unit, 0.0, 0.0)], zero).x.bits() == x.bits()
+  }
+}
+
 test "the largest readings don't overflow" {
   largest = raw(max_component, max_component, max_component)
   expect corrected([largest; 4], -largest) == largest * 2.0
