@@ -1,7 +1,7 @@
 # Notes
 
 ## Open questions
-- **Should a scatter that's exactly halfway on paper always round up?** It's worked out in floating point, which can land just below: a background of -3 4 -9 with positions 0 1 0 and 26 -25 78 is 81.25%, and prints as `81.2%`. Mending that would change some existing journals' figures by 0.1, so it's left as it is.
+None.
 
 ## Rules that must always hold
 1. A reading that was confirmed or shown to me is never lost, changed, doubled or reordered, whatever crashes. One that was refused is never kept.
@@ -40,7 +40,7 @@
 - After a rename or a withdrawal the old name is free, so logging under it begins a new step and replaces nothing. A moved or restored reading is repeated, refused or replaced under its present name.
 - A correction is a repeat only if it's the last thing recorded for its specimen. It then records nothing, and prints its line with `already ` in front.
 - `readings` shows every raw reading under the name that it was logged with, and marks it with whichever apply of `replaced`, `withdrawn` and `now NAME`. NAME is the name that it's under, or was withdrawn under, if that differs.
-- `status` and `specimens` cover the steps that have readings. A scatter figure that comes out exactly halfway in floating point rounds up. It's rounded before it's compared with 999.9, so 999.94 prints as `999.9%`, and `>999.9%` begins at 999.95. A moment is zero only if the export gives its magnitude as 0.
+- `status` and `specimens` cover the steps that have readings. A scatter figure is rounded to the nearest tenth, and one that's exactly halfway on paper may round either way. It's rounded before it's compared with 999.9, so 999.94 prints as `999.9%`, and `>999.9%` begins at 999.95. A moment is zero only if the export gives its magnitude as 0.
 - A corrected component is 0 if its size is under 1e-12 times the largest size of that same component among the step's counted positions and background. The magnitude, angles and scatter follow from that in every report. Raw readings are never changed.
 - Each component has to be from -1e30 to 1e30, so that no mean can overflow.
 - Angles are in degrees, in the specimen's axes. Declination runs from +x toward +y, from 0 to under 360, and inclination is positive toward +z. An angle that's undefined is an empty cell.

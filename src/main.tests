@@ -1467,39 +1467,66 @@ fn Model.progress(self, step: Step) -> Text {
   "step incomplete: {count} of {@specimen.positions} positions, {background}"
 }
 
-// The spec's rule in whole numbers. Dividing by 1 or 2 is exact.
-fn Model.moment(self, step: Step) -> List<F64>? {
-  var sums = @kept[try @counted(step, 0)].attempt.components().map(n => -n * @specimen.positions)
-  for place in 1..=@specimen.positions {
-    for axis, n in @kept[try @counted(step, place)].attempt.components() { sums[axis] += n }
-  }
-
-  sums.map(sum => F64(sum) / F64(@specimen.positions))
+fn Model.components(self, step: Step, place: Int) -> List<Int>? {
+  @kept[try @counted(step, place)].attempt.components()
 }
 
-// Another formula could differ in the last bit, which decides a scatter that's exactly halfway.
-fn length(parts: [F64]) -> F64 { parts[0].hypot(parts[1]).hypot(parts[2]) }
-
-fn Model.status_line(self, step: Step) -> Text {
-  moment = @moment(step) else {
-    positions = @missing_positions(step).map(place => "{place}").join("-")
-    background = if @counted(step, 0) is none { "background" } else { "" }
-    return "{step.name} needs {positions} {background}".words().list().join(" ")
+// The spec's rule in whole numbers, which gives the moment times the number of positions.
+fn Model.sums(self, step: Step) -> List<Int>? {
+  var sums = (try @components(step, 0)).map(n => -n * @specimen.positions)
+  for place in 1..=@specimen.positions {
+    for axis, n in try @components(step, place) { sums[axis] += n }
   }
 
-  magnitude = length(moment)
-  if magnitude == 0.0 { return "{step.name} complete" }
+  sums
+}
 
-  // The first and the last position are as far from their mean as each other, and the components
-  // of a reading change by 1, -1 and 3 with its value.
-  values = [1, @specimen.positions].map(
-    place => Int(@kept[@counted(step, place) else panic("it's complete")].attempt.value)
-  )
-  half = F64(values[0] - values[1]) / 2.0
-  distance = length([half, -half, 3.0 * half])
-  rounded = (100.0 * distance / magnitude).to_fixed(1)
-  figure = if rounded.size > "999.9".size { " >999.9%" } else { " {rounded}%" }
-  "{step.name} complete, scatter{figure.repeat(@specimen.positions)}"
+// Dividing by 1 or 2 is exact.
+fn Model.moment(self, step: Step) -> List<F64>? {
+  (try @sums(step)).map(sum => F64(sum) / F64(@specimen.positions))
+}
+
+// Returns the figures that are nearest to a scatter, given the squares of a distance and of a
+// magnitude. There are two only if it's exactly halfway, which whole numbers tell without error.
+fn nearest_figures(distance_squared: Int, magnitude_squared: Int) -> List<Text> {
+  // The scatter is the root of this ratio, in twentieths of a percent.
+  scaled = 2000 * 2000 * distance_squared
+  twentieths = (scaled / magnitude_squared).isqrt()
+  is_halfway = twentieths % 2 == 1 and twentieths * twentieths * magnitude_squared == scaled
+  nearest = (twentieths + 1) / 2
+  choices: List<Int> = if is_halfway { [nearest - 1, nearest] } else { [nearest] }
+  choices.map(tenths => if tenths > 9999 { ">999.9%" } else { "{tenths / 10}.{tenths % 10}%" })
+}
+
+expect nearest_figures(13 * 13, 16 * 16) == ["81.2%", "81.3%"]
+expect nearest_figures(812_499 * 812_499, 1_000_000_000_000) == ["81.2%"]
+expect nearest_figures(812_501 * 812_501, 1_000_000_000_000) == ["81.3%"]
+expect nearest_figures(0, 1) == ["0.0%"] and nearest_figures(100, 1) == [">999.9%"]
+
+// Returns the words that `status` may have for the step. Each is a list of those allowed there.
+fn Model.status_words(self, step: Step) -> List<List<Text>> {
+  sums = @sums(step) else {
+    positions = @missing_positions(step).map(place => "{place}").join("-")
+    background = if @counted(step, 0) is none { "background" } else { "" }
+    return "{step.name} needs {positions} {background}".words().map(word => [word])
+  }
+
+  magnitude_squared = sums.sum(sum => sum * sum)
+  if magnitude_squared == 0 { return [[step.name], ["complete"]] }
+
+  // Like the sums, each distance is multiplied by the number of positions.
+  var words: List<List<Text>> = [[step.name], ["complete,"], ["scatter"]]
+  background = @components(step, 0) else panic("it's complete")
+  for place in 1..=@specimen.positions {
+    var distance_squared = 0
+    for axis, n in @components(step, place) else panic("it's complete") {
+      distance_squared += ((n - background[axis]) * @specimen.positions - sums[axis]).pow(2)
+    }
+
+    words.push(nearest_figures(distance_squared, magnitude_squared))
+  }
+
+  words
 }
 
 fn Model.steps(self) -> List<Step> {
@@ -1593,6 +1620,18 @@ fn listed_step(line: Str) -> Text {
   "{cells[0]},{numbers.join(",")}"
 }
 
+fn expect_status(model: Model) {
+  status = spinner("status {model.specimen.text}")
+  lines = status.lines()
+  expect lines.size == model.steps().size and status == lines.map(line => "{line}\n").join("")
+  for at, step in model.steps() {
+    words = lines[at].split(' ').list()
+    allowed = model.status_words(step)
+    expect words.size == allowed.size
+    for column, word in words { expect allowed[column].has(word) }
+  }
+}
+
 fn expect_reports(models: [Model]) {
   for model in models {
     name = model.specimen.text
@@ -1601,8 +1640,7 @@ fn expect_reports(models: [Model]) {
     expect spinner("export {name}").lines()[1..].map(line => line.split(',').list()[..4].join(","))
       == model.path()
     expect spinner("steps {name}").lines()[1..].map(listed_step) == model.path()
-    expect spinner("status {name}")
-      == model.steps().map(step => "{model.status_line(step)}\n").join("")
+    expect_status(model)
   }
 
   expect spinner("specimens") == models.map(model => model.summary_line()).join("")
@@ -1636,6 +1674,24 @@ test "matches a simple model" (attempts: List<Attempt>) with scenarios {
 }
 
 test "matches a simple model, with corrections" (requests: List<Request>) with scenarios {
+  expect_like_model(requests)
+}
+
+// On paper these are 81.25% and 31.25%, and floating point lands just below one of them.
+test "matches a simple model when a scatter is exactly halfway" with scenarios {
+  values: List<i8> = each([-3, 0, 26], [43, 1, 21])
+  var requests = List<Request>()
+  for place, value in values {
+    requests.push(:log(Attempt {
+      specimen: :a,
+      step: :nrm,
+      place,
+      value,
+      replace: false,
+      follows_torn_write: false,
+    }))
+  }
+
   expect_like_model(requests)
 }
 
