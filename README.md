@@ -79,8 +79,8 @@ To back up a journal, copy its whole folder while no command is running, and res
 empty one. Its readings are private to the account that created it. Each command replays the whole
 journal, which takes under a second for a million readings.
 
-A command stays with the journal that it opened, even if that folder is then renamed or swapped, or a
-link to it is switched. So a reading that's confirmed during a swap may be in the journal that was
+A command stays with the journal that it opened, even if that folder is then renamed or swapped, or
+a link to it is switched. So a reading that's confirmed during a swap may be in the journal that was
 moved away. Swapping two folders with `mv` takes two steps, and a `start` that comes between them
 creates a new journal under the free name. Don't copy files into a journal while a command is
 running, since nothing guards against that.
@@ -90,10 +90,11 @@ them all. A journal that doesn't begin with exactly those records is refused as 
 one whose log fails its own checks.
 
 **If a journal is refused as damaged,** the command has left it exactly as it was. Keep its files,
-and restore a backup. If the log is sound, but has lost its end or differs from the seal, the message
-also offers to go on with what's left. Copy the folder first, and then remove the files that it
-names: readings.seal, and readings.end too if that shows the loss. Whatever is missing is then gone
-for good. Removing them doesn't help with other damage, such as a changed byte in an early record.
+and restore a backup. If the log is sound, but has lost its end or differs from the seal, the
+message also offers to go on with what's left. Copy the folder first, and then remove the files that
+it names: readings.seal, and readings.end too if that shows the loss. Whatever is missing is then
+gone for good. Removing them doesn't help with other damage, such as a changed byte in an early
+record.
 
 ## What's proved
 The proofs cover what happens between reading the command line and wording the output. They assume
@@ -106,8 +107,8 @@ readings and corrections:
 - The completed steps are exactly those with a reading in every position and a background. Each
   appears once, in the order of the earliest reading that it has.
 - A step's moment is the mean of its own latest reading in each position, minus its own latest
-  background, component by component, in 64-bit floating point. A component is 0 instead exactly when
-  one of those readings has that component more than 1e12 times as large.
+  background, component by component, in 64-bit floating point. A component is 0 instead exactly
+  when one of those readings has that component more than 1e12 times as large.
 - `status` finds a step complete exactly when it's among those exported. For any other step, it
   finds exactly the missing positions, as the fewest ranges in rising order, and whether the
   background is missing.

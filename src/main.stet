@@ -58,9 +58,9 @@ fn explain_damage(damage: journal.Damage) -> Text {
     return "{advice}. If a later release has used it, try that one first"
   }
 
-  obstacles = damage.obstacles()
+  obstacles = damage.obstacles().join(" and ")
   if obstacles.is_empty() { return advice }
-  "{advice}. Or copy the folder, and then remove {obstacles.join(" and ")} to go on with what's left"
+  "{advice}. Or copy the folder, and then remove {obstacles} to go on with what's left"
 }
 
 fn explain_failure(failure: journal.Failure) -> Text {

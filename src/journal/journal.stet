@@ -365,6 +365,7 @@ pub fn load_all(folder: Path) -> Map<Name, Run> fails Failure {
 pub fn record(folder: Path, specimen: Name, request: Request) -> Confirmation
     fails Failure | Refusal {
   claim before Replay.into_runs(replayed) { is_safe(replayed.audit) }
+  claim before wal.open_existing(_, _, _) { wal.read returned _ and check_intact returned _ }
 
   // The event is found and judged by the specimen's own replayed run, and is saved under its name.
   claim before events.resolve(run, asked) {

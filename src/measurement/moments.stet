@@ -6,8 +6,7 @@ pub module
 const max_component = 1e30
 
 // A corrected component is only rounding noise if a reading's is more than this many times its
-// size. Multiplying by this is exact for the tiniest values, where multiplying by 1e-12 would
-// underflow.
+// size. Multiplying the reading's by 1e-12 instead would underflow in a tiny unit.
 const noise_ratio = 1e12
 
 // A magnetic moment in the specimen's axes, in whatever unit the instrument gives.
@@ -28,7 +27,7 @@ spec fn total(values: [F64]) -> F64 {
 // The rule for one component, in floating point.
 spec fn component(values: [F64], background: F64) -> F64 {
   difference = total(values) / F64(values.size) - background
-  is_noise = (values + [background]).any(value => difference.abs() * noise_ratio < value.abs())
+  is_noise = (values + [background]).any(value => difference.abs() * 1e12 < value.abs())
   if is_noise { 0.0 } else { difference }
 }
 
