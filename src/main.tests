@@ -191,6 +191,27 @@ test "a replaced reading stays in the journal, but no longer counts" with scenar
   })
 }
 
+test "a holder with one position is measured, corrected and reported" with scenarios {
+  scenarios.run(main, autostart: false, () => {
+    expect spinner("start C-1 --positions 1") == "started C-1 with 1 position\n"
+    expect spinner("background C-1 AF7,5 1 1 1")
+      == "logged C-1 AF7,5 background (step incomplete: 0 of 1 positions, background read)\n"
+    expect spinner("log C-1 AF7,5 1 9 9 9") == "logged C-1 AF7,5 position 1 (step complete)\n"
+    expect run_command("lab log C-1 AF7,5 1 1 -2 1")
+      == failure(1, "that was already read as 9 9 9 (to change it, add --replace)")
+    expect spinner("log C-1 AF7,5 1 1 -2 1 --replace")
+      == "logged C-1 AF7,5 position 1 (step complete)\n"
+    expect spinner("steps C-1") == """
+      step            x            y           z   magnitude
+      AF7,5  0.0000e+00  -3.0000e+00  0.0000e+00  3.0000e+00
+
+      """
+    expect spinner("export C-1")
+      == "step,x,y,z,magnitude,declination,inclination\n\"AF7,5\",0,-3,0,3,270,0\n"
+    expect spinner("specimens") == "C-1 1 complete, 0 incomplete\n"
+  })
+}
+
 fn run_all(commands: [Text]) {
   for command in commands { _ = spinner(command) }
 }
