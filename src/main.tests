@@ -4,27 +4,14 @@ import random
 import sim
 import server/scenarios {
   CommandResult, DiskFault, check_all_or_nothing, check_concurrent, main_host, power_loss,
-  read_file, read_file_bytes, remove_file, run_command, set_disk_fault, write_file, start_command,
+  read_file, read_file_bytes, remove_file, run_command, set_disk_fault, start_command, write_file,
 }
 import server/wal { ended }
-
-// Runs a command on the journal lab, and expects it to succeed. Returns what it printed.
-fn spinner(arguments: Str) -> Text {
-  outcome = run_command("lab {arguments}")
-  expect outcome.exit_code == 0
-  outcome.stdout
-}
-
-fn failure(exit_code: Int, message: Str) -> CommandResult {
-  CommandResult { exit_code, stderr: "spinner: {message}\n" }
-}
-
-// Runs a scene in which specimen A has been started, with two holder positions.
-fn with_specimen(scene: fn()) {
-  scenarios.run(main, autostart: false, () => {
-    expect spinner("start A --positions 2") == "started A with 2 positions\n"
-    scene()
-  })
+import ./tests/files { file_with_log, files_in, log_contents, log_paths, sync_files, written_part }
+import ./tests/scenes {
+  Action, already_counted, corrected_state, corrections, expect_refusal, exported, failure,
+  kill_before_sync, measure, nearly_done_readings, next_commands, run_all, spinner, state_commands,
+  tear_write, with_log_moved, with_no_journal, with_slips, with_specimen, with_step_nearly_done,
 }
 
 test "each reading is confirmed, and is replayed exactly" with scenarios {
@@ -192,7 +179,7 @@ test "a replaced reading stays in the journal, but no longer counts" with scenar
 }
 
 test "a holder with one position is measured, corrected and reported" with scenarios {
-  scenarios.run(main, autostart: false, () => {
+  with_no_journal(() => {
     expect spinner("start C-1 --positions 1") == "started C-1 with 1 position\n"
     expect spinner("background C-1 AF7,5 1 1 1")
       == "logged C-1 AF7,5 background (step incomplete: 0 of 1 positions, background read)\n"
@@ -210,18 +197,6 @@ test "a holder with one position is measured, corrected and reported" with scena
       == "step,x,y,z,magnitude,declination,inclination\n\"AF7,5\",0,-3,0,3,270,0\n"
     expect spinner("specimens") == "C-1 1 complete, 0 incomplete\n"
   })
-}
-
-fn run_all(commands: [Text]) {
-  for command in commands { _ = spinner(command) }
-}
-
-// Expects the command to be refused for this reason, and to record nothing.
-fn expect_refusal(arguments: Str, reason: Str) {
-  seal = read_file_bytes("lab/readings.seal")
-  readings = spinner("readings A")
-  expect run_command("lab {arguments}") == failure(1, reason)
-  expect spinner("readings A") == readings and read_file_bytes("lab/readings.seal") == seal
 }
 
 test "a renamed step joins the other, at the place of their earliest reading" with scenarios {
@@ -298,16 +273,6 @@ test "a correction is a repeat only until more is recorded for its specimen" wit
   })
 }
 
-// Completes a step of A, with this moment along x.
-fn measure(step: Str, x: Int) {
-  run_all(["background A {step} 0 0 0", "log A {step} 1 {x} 0 0", "log A {step} 2 {x} 0 0"])
-}
-
-// Returns the name and x of each of A's exported steps.
-fn exported() -> List<Text> {
-  spinner("export A").lines()[1..].map(line => line.split(',').list()[..2].join(" "))
-}
-
 test "a restored step returns to its place, and one measured afresh comes last" with scenarios {
   with_specimen(() => {
     measure("NRM", 1)
@@ -370,7 +335,7 @@ test "a withdrawal or a restoration that's refused says why, and records nothing
 }
 
 test "a mistyped step is renamed, checked and withdrawn" with scenarios {
-  scenarios.run(main, autostart: false, () => {
+  with_no_journal(() => {
     expect spinner("start BX-1 --positions 2") == "started BX-1 with 2 positions\n"
     expect spinner("background BX-1 AF20 0.5 0 -0.5")
       == "logged BX-1 AF20 background (step incomplete: 0 of 2 positions, background read)\n"
@@ -394,7 +359,7 @@ test "a mistyped step is renamed, checked and withdrawn" with scenarios {
 }
 
 test "status shows what each step needs, or how its positions scatter" with scenarios {
-  scenarios.run(main, autostart: false, () => {
+  with_no_journal(() => {
     run_all([
       "start A --positions 4",
       "log A NRM 3 99 0 0",
@@ -438,7 +403,7 @@ test "a scatter of 31.25% is rounded up" with scenarios {
 
 test "status is quick for a holder with a huge number of positions" with scenarios {
   most = Int.max_value()
-  scenarios.run(main, autostart: false, () => {
+  with_no_journal(() => {
     run_all(["start A --positions {most}", "log A X {most} 1 2 3", "log A Y 2 1 2 3"])
     expect spinner("status A").lines()
       == ["X needs 1-{most - 1} background", "Y needs 1 3-{most} background"]
@@ -446,7 +411,7 @@ test "status is quick for a holder with a huge number of positions" with scenari
 }
 
 test "specimens are listed in the order started, with the steps that they have" with scenarios {
-  scenarios.run(main, autostart: false, () => {
+  with_no_journal(() => {
     expect run_command("lab specimens") == failure(3, "there's no journal in that folder")
     run_all(["start Z --positions 1", "start A --positions 2", "start M --positions 1"])
     for step in ["NRM", "AF10", "AF20"] { measure(step, 1) }
@@ -463,7 +428,7 @@ test "specimens are listed in the order started, with the steps that they have" 
 }
 
 test "next and numbers are mixed within a step, until it has every position" with scenarios {
-  scenarios.run(main, autostart: false, () => {
+  with_no_journal(() => {
     expect spinner("start BX-2 --positions 3") == "started BX-2 with 3 positions\n"
     expect spinner("log BX-2 NRM next 3 3 11")
       == "logged BX-2 NRM position 1 (step incomplete: 1 of 3 positions, no background)\n"
@@ -507,10 +472,6 @@ test "next completes a step, and is confirmed again if it's rerun" with scenario
   })
 }
 
-fn already_counted(position: Int) -> Text {
-  "those values are already in position {position} (a new reading needs its number typed)"
-}
-
 test "next that's rerun too late doesn't complete the step" with scenarios {
   with_specimen(() => {
     run_all(["log A T next 1 2 3", "background A T 0 0 0"])
@@ -544,34 +505,13 @@ test "a moment that's vertical on paper has no declination" with scenarios {
 }
 
 test "only a position is read as next, and the help says so" with scenarios {
-  scenarios.run(main, autostart: false, () => {
+  with_no_journal(() => {
     _ = spinner("start next --positions 2")
     expect spinner("log next next +02 1 2 3").starts_with("logged next next position 2")
     expect spinner("log next next next 4 5 6").starts_with("logged next next position 1")
     expect spinner("background next next 0 0 0") == "logged next next background (step complete)\n"
     expect spinner(each("--help", "log --help")).contains("by its number or as next")
   })
-}
-
-// Runs a scene in which A's first step lacks only its second position.
-fn with_step_nearly_done(scene: fn()) {
-  with_specimen(() => {
-    _ = spinner("background A NRM 1 1 1")
-    _ = spinner("log A NRM 1 2 4 6")
-    scene()
-  })
-}
-
-const state_commands: List<Text> = ["lab readings A", "lab export A", "lab readings B"]
-
-// Commands to run in that scene.
-table Action    | arguments: Str {
-  finish_step   | "lab log A NRM 2 4 6 8"
-  finish_other  | "lab log A NRM 2 5 5 5"
-  begin_step    | "lab background A AF10 1 2 3"
-  replace_first | "lab log A NRM 1 9 9 9 --replace"
-  start_another | "lab start B --positions 4"
-  export        | "lab export A"
 }
 
 test "whatever fails, a command is logged whole or not at all" with scenarios {
@@ -600,7 +540,7 @@ test "a reading is kept even if the note of the log's length is lost" with scena
 }
 
 test "whatever fails while a journal is created, starting again works" with scenarios {
-  scenarios.run(main, autostart: false, () => {
+  with_no_journal(() => {
     simulate(() => { _ = run_command("lab start A --positions 1") })
     _ = spinner("start A --positions 1")
     _ = spinner("log A NRM 1 1 2 3")
@@ -629,9 +569,6 @@ test "after a crash, a step is reported only if its last reading was kept" with 
     expect spinner("readings A") == readings
   })
 }
-
-// The command is killed after its write, and before its sync.
-const kill_before_sync = "crash(Disk.sync_yielding, 1)"
 
 test "a reading that any command has shown or confirmed survives a power cut" with scenarios {
   next = each(Action.finish_step, Action.finish_other, Action.export)
@@ -725,9 +662,6 @@ test "two commands that both find an interrupted one take turns" with scenarios 
   })
 }
 
-// The step is then either full, or has another position that a rerun could spill into.
-const next_commands: List<Text> = ["log A NRM next 4 6 8", "log A AF10 next 4 6 8"]
-
 test "a reading with next that's rerun after any crash is logged once, and lasts" with scenarios {
   at = each(0..2)
   (line, row) = [
@@ -756,19 +690,6 @@ test "next and another command at once take turns" with scenarios {
   )
   with_step_nearly_done(() => check_concurrent("lab {next}", "lab {other}", reads: state_commands))
 }
-
-// Runs a scene in which the last reading of NRM was logged under NRN, and AF10 has been withdrawn.
-fn with_slips(scene: fn()) {
-  with_step_nearly_done(() => {
-    run_all(["background A AF10 1 2 3", "withdraw A AF10", "log A NRN 2 4 6 8"])
-    scene()
-  })
-}
-
-// Corrections to make in that scene.
-const corrections: List<Text> = ["rename A NRN NRM", "withdraw A NRM", "restore A AF10"]
-
-const corrected_state: List<Text> = ["lab readings A", "lab status A"]
 
 test "whatever fails, a correction is made wholly or not at all" with scenarios {
   correction = each(corrections)
@@ -824,15 +745,6 @@ test "a correction that the log has lost is damage" with scenarios {
   })
 }
 
-const log_paths: List<Text> = ["lab/readings.0", "lab/readings.1"]
-
-// A missing file counts as empty, since opening the log creates it.
-fn log_contents() -> List<List<u8>> { log_paths.map(file => read_file_bytes(file) else []) }
-
-fn sync_files() {
-  main_host().run_function(() => io.sync_tree("lab") catch e { panic("{e}") })
-}
-
 // Expects that the journal either still shows what it did, or is reported as unusable and left
 // alone.
 fn expect_intact_or_refused(readings: Str) {
@@ -852,57 +764,6 @@ fn expect_intact_or_refused(readings: Str) {
     expect run_command("lab start A --positions 2").exit_code == 3
   }
 }
-
-// Expects that just one of the two files has the records, and returns its path.
-fn file_with_log() -> Text {
-  with_records = log_paths.filter(file => (read_file_bytes(file) else []).size > 64)
-  expect with_records.size == 1
-  with_records[0]
-}
-
-// Returns a log's contents without the zeros that pad it.
-fn written_part(file: Str) -> List<u8> {
-  var contents = read_file_bytes(file) else panic("the scene has a journal")
-  while contents.last() == 0 { _ = contents.pop() }
-  contents
-}
-
-// Leaves the journal as a power cut would, halfway through writing a record for another specimen.
-fn tear_write() {
-  note = read_file_bytes("lab/readings.end") else panic("the scene has a journal")
-  seal = read_file_bytes("lab/readings.seal") else panic("the scene has a journal")
-  _ = spinner("start torn-specimen --positions 1")
-  file = file_with_log()  // That write may have moved it.
-  contents = written_part(file)
-  cut = contents.find_bytes("torn-specimen") else panic("the record was written")
-  write_file(file, contents[..cut])
-  write_file("lab/readings.end", note)
-  write_file("lab/readings.seal", seal)
-
-  // Otherwise a later power cut could undo those edits.
-  sync_files()
-}
-
-// Like `with_step_nearly_done`, after this many torn writes. Each makes the next write move the log
-// to its other file. The scene gets the file that the log is in.
-fn with_log_moved(moves: Int, scene: fn(Str)) {
-  with_specimen(() => {
-    if moves == 2 { tear_write() }
-    _ = spinner("background A NRM 1 1 1")
-    if moves >= 1 { tear_write() }
-    _ = spinner("log A NRM 1 2 4 6")
-    expect file_with_log() == log_paths[moves % 2]
-    expect spinner("readings A") == nearly_done_readings
-    scene(log_paths[moves % 2])
-  })
-}
-
-const nearly_done_readings = """
-  step  reading     x  y  z
-  NRM   background  1  1  1
-  NRM   position 1  2  4  6
-
-  """
 
 test "a changed byte or a lost end never passes for a shorter journal" with scenarios {
   moves = each(0..=2)
@@ -1252,7 +1113,7 @@ test "every refusal for damage gives advice, and any way out that it offers work
 }
 
 test "files that aren't a journal's are reported with advice" with scenarios {
-  scenarios.run(main, autostart: false, () => {
+  with_no_journal(() => {
     text = "This is not a journal, and it is long enough not to be taken for an empty one.\n"
     for file in log_paths { write_file(file, text) }
     expect_damage_advice(run_command("lab specimens"))
@@ -1261,7 +1122,7 @@ test "files that aren't a journal's are reported with advice" with scenarios {
 
 test "a disk that fails as a journal is created doesn't leave it looking damaged" with scenarios {
   fault = each(DiskFault.full, DiskFault.error_after(each(0..24)))
-  scenarios.run(main, autostart: false, () => {
+  with_no_journal(() => {
     set_disk_fault(fault, optional: true)
     _ = run_command("lab start A --positions 1")
     set_disk_fault(:ok)
@@ -1285,12 +1146,6 @@ test "on a full disk, a reading is refused and the journal can still be read" wi
     set_disk_fault(:ok)
     expect spinner("log A NRM 2 4 6 8") == "logged A NRM position 2 (step complete)\n"
   })
-}
-
-// Returns the name and the contents of each file in a folder.
-fn files_in(folder: Str) -> List<(Text, List<u8>)> {
-  names = main_host().run_function(() => io.list_names("./{folder}") catch e { panic("{e}") })
-  names.map(name => (name, read_file_bytes("{folder}/{name}") else panic("it was just listed")))
 }
 
 // What can become of the name lab, which at first leads to the journal `one`.

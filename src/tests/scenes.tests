@@ -1,0 +1,129 @@
+// Helpers that run commands, and the scenes that tests begin in. The tests in this folder run the
+// real main on a simulated machine.
+import server/scenarios { CommandResult, read_file_bytes, run_command, write_file }
+import ../main
+import ./files { file_with_log, log_paths, sync_files, written_part }
+
+// Runs a command on the journal lab, and expects it to succeed. Returns what it printed.
+pub fn spinner(arguments: Str) -> Text {
+  outcome = run_command("lab {arguments}")
+  expect outcome.exit_code == 0
+  outcome.stdout
+}
+
+pub fn run_all(commands: [Text]) {
+  for command in commands { _ = spinner(command) }
+}
+
+pub fn failure(exit_code: Int, message: Str) -> CommandResult {
+  CommandResult { exit_code, stderr: "spinner: {message}\n" }
+}
+
+// Expects the command to be refused for this reason, and to record nothing.
+pub fn expect_refusal(arguments: Str, reason: Str) {
+  seal = read_file_bytes("lab/readings.seal")
+  readings = spinner("readings A")
+  expect run_command("lab {arguments}") == failure(1, reason)
+  expect spinner("readings A") == readings and read_file_bytes("lab/readings.seal") == seal
+}
+
+pub fn already_counted(position: Int) -> Text {
+  "those values are already in position {position} (a new reading needs its number typed)"
+}
+
+pub fn with_no_journal(scene: fn()) { scenarios.run(main.main, autostart: false, scene) }
+
+// Runs a scene in which specimen A has been started, with two holder positions.
+pub fn with_specimen(scene: fn()) {
+  with_no_journal(() => {
+    expect spinner("start A --positions 2") == "started A with 2 positions\n"
+    scene()
+  })
+}
+
+// Completes a step of A, with this moment along x.
+pub fn measure(step: Str, x: Int) {
+  run_all(["background A {step} 0 0 0", "log A {step} 1 {x} 0 0", "log A {step} 2 {x} 0 0"])
+}
+
+// Returns the name and x of each of A's exported steps.
+pub fn exported() -> List<Text> {
+  spinner("export A").lines()[1..].map(line => line.split(',').list()[..2].join(" "))
+}
+
+// Runs a scene in which A's first step lacks only its second position.
+pub fn with_step_nearly_done(scene: fn()) {
+  with_specimen(() => {
+    _ = spinner("background A NRM 1 1 1")
+    _ = spinner("log A NRM 1 2 4 6")
+    scene()
+  })
+}
+
+pub const nearly_done_readings = """
+  step  reading     x  y  z
+  NRM   background  1  1  1
+  NRM   position 1  2  4  6
+
+  """
+
+// Commands to run in that scene.
+pub table Action | arguments: Str {
+  finish_step    | "lab log A NRM 2 4 6 8"
+  finish_other   | "lab log A NRM 2 5 5 5"
+  begin_step     | "lab background A AF10 1 2 3"
+  replace_first  | "lab log A NRM 1 9 9 9 --replace"
+  start_another  | "lab start B --positions 4"
+  export         | "lab export A"
+}
+
+pub const state_commands: List<Text> = ["lab readings A", "lab export A", "lab readings B"]
+
+// The step is then either full, or has another position that a rerun could spill into.
+pub const next_commands: List<Text> = ["log A NRM next 4 6 8", "log A AF10 next 4 6 8"]
+
+// Runs a scene in which the last reading of NRM was logged under NRN, and AF10 has been withdrawn.
+pub fn with_slips(scene: fn()) {
+  with_step_nearly_done(() => {
+    run_all(["background A AF10 1 2 3", "withdraw A AF10", "log A NRN 2 4 6 8"])
+    scene()
+  })
+}
+
+// Corrections to make in that scene.
+pub const corrections: List<Text> = ["rename A NRN NRM", "withdraw A NRM", "restore A AF10"]
+
+pub const corrected_state: List<Text> = ["lab readings A", "lab status A"]
+
+// The command is killed after its write, and before its sync.
+pub const kill_before_sync = "crash(Disk.sync_yielding, 1)"
+
+// Leaves the journal as a power cut would, halfway through writing a record for another specimen.
+pub fn tear_write() {
+  note = read_file_bytes("lab/readings.end") else panic("the scene has a journal")
+  seal = read_file_bytes("lab/readings.seal") else panic("the scene has a journal")
+  _ = spinner("start torn-specimen --positions 1")
+  file = file_with_log()  // That write may have moved it.
+  contents = written_part(file)
+  cut = contents.find_bytes("torn-specimen") else panic("the record was written")
+  write_file(file, contents[..cut])
+  write_file("lab/readings.end", note)
+  write_file("lab/readings.seal", seal)
+
+  // Otherwise a later power cut could undo those edits.
+  sync_files()
+}
+
+// Like `with_step_nearly_done`, after this many torn writes. Each makes the next write move the log
+// to its other file. The scene gets the file that the log is in.
+pub fn with_log_moved(moves: Int, scene: fn(Str)) {
+  with_specimen(() => {
+    if moves == 2 { tear_write() }
+    _ = spinner("background A NRM 1 1 1")
+    if moves >= 1 { tear_write() }
+    _ = spinner("log A NRM 1 2 4 6")
+    expect file_with_log() == log_paths[moves % 2]
+    expect spinner("readings A") == nearly_done_readings
+    scene(log_paths[moves % 2])
+  })
+}
