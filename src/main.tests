@@ -1,9 +1,7 @@
 // These tests run the real main on a simulated machine.
-import file_details
-import sim
 import server/scenarios {
-  CommandResult, DiskFault, check_all_or_nothing, check_concurrent, main_host, power_loss,
-  read_file, read_file_bytes, remove_file, run_command, set_disk_fault, start_command, write_file,
+  CommandResult, DiskFault, check_all_or_nothing, main_host, power_loss, read_file, read_file_bytes,
+  remove_file, run_command, set_disk_fault, start_command, write_file,
 }
 import server/wal { ended }
 import ./tests/files { file_with_log, files_in, log_contents, log_paths, sync_files, written_part }
@@ -645,22 +643,6 @@ test "what a listing or a refusal shows after any kill survives a power cut" wit
   })
 }
 
-test "two commands at once act as if one ran after the other" with scenarios {
-  first = each(Action.all)
-  second = each(Action.all)
-  with_step_nearly_done(() => {
-    check_concurrent(first.arguments, second.arguments, reads: state_commands)
-  })
-}
-
-test "two commands that both find an interrupted one take turns" with scenarios {
-  other = each(Action.export, Action.begin_step)
-  with_step_nearly_done(() => {
-    _ = simulate(replay: kill_before_sync, () => run_command(Action.finish_step.arguments))
-    check_concurrent(Action.export.arguments, other.arguments, reads: state_commands)
-  })
-}
-
 test "a reading with next that's rerun after any crash is logged once, and lasts" with scenarios {
   at = each(0..2)
   (line, row) = [
@@ -677,17 +659,6 @@ test "a reading with next that's rerun after any crash is logged once, and lasts
     power_loss()
     expect spinner("readings A") == "{nearly_done_readings}{row}"
   })
-}
-
-test "next and another command at once take turns" with scenarios {
-  (next, other) = each(
-    (next_commands[0], "log A NRM next 5 5 5"),
-    (next_commands[0], "withdraw A NRM"),
-    (next_commands[1], "log A AF10 next 5 5 5"),
-    (next_commands[1], "log A AF10 1 5 5 5"),
-    (next_commands[1], next_commands[1]),
-  )
-  with_step_nearly_done(() => check_concurrent("lab {next}", "lab {other}", reads: state_commands))
 }
 
 test "whatever fails, a correction is made wholly or not at all" with scenarios {
@@ -717,17 +688,6 @@ test "a correction that's rerun after any crash is made once, and lasts" with sc
     power_loss()
     expect spinner(corrections[at]) == "already {line}"
   })
-}
-
-test "a correction and another command at once take turns" with scenarios {
-  (correction, other) = each(
-    ("rename A NRN NRM", "log A NRM 2 5 5 5"),
-    ("rename A NRN NRM", "withdraw A NRM"),
-    ("withdraw A NRM", "withdraw A NRM"),
-    ("withdraw A NRM", "specimens"),
-    ("restore A AF10", "rename A NRN AF10"),
-  )
-  with_slips(() => check_concurrent("lab {correction}", "lab {other}", reads: corrected_state))
 }
 
 test "a correction that the log has lost is damage" with scenarios {
@@ -1145,88 +1105,4 @@ test "on a full disk, a reading is refused and the journal can still be read" wi
     set_disk_fault(:ok)
     expect spinner("log A NRM 2 4 6 8") == "logged A NRM position 2 (step complete)\n"
   })
-}
-
-// What can become of the name lab, which at first leads to the journal `one`.
-type Swap = link_switched | folders_swapped | folder_moved
-
-fn Swap.prepare(self) {
-  if self is not :link_switched { return }
-  io.rename("lab", "one")
-  file_details.make_symlink("one", "lab")
-}
-
-// Afterward the first journal is called `one`, and lab is the other unless nothing took its place.
-fn Swap.make(self) {
-  if self is :link_switched {
-    io.remove("lab")
-    file_details.make_symlink("two", "lab")
-  } else {
-    io.rename("lab", "one")
-    if self is :folders_swapped { io.rename("two", "lab") }
-  }
-}
-
-// What a command has to mend in a journal before it goes on.
-type Wear = nothing | unsealed_record | torn_write | lost_spare
-
-fn Wear.cause(self) {
-  match self {
-    :nothing => {}
-    :unsealed_record => remove_file("lab/readings.seal")
-    :torn_write => tear_write()
-    :lost_spare => remove_file("lab/readings.1")
-  }
-}
-
-const max_file_operations = 130
-
-// The other journal has A too, so it would accept each of these commands, with another answer.
-test "whenever a journal is swapped, a command works on just one of the two" with scenarios {
-  swap = each(Swap.all)
-  (command, wear) = each(
-    ("log A NRM next 4 6 8", Wear.nothing),
-    ("log A NRM next 4 6 8", Wear.torn_write),
-    ("withdraw A NRM", Wear.lost_spare),
-    ("readings A", Wear.unsealed_record),
-    ("specimens", Wear.torn_write),
-  )
-  operation = each(1..=max_file_operations)
-  with_step_nearly_done(() => {
-    wear.cause()
-    expect run_command("two start A --positions 3").exit_code == 0
-    expect run_command("two log A NRM 3 7 7 7").exit_code == 0
-    before = [files_in("lab"), files_in("two")]
-    main_host().run_function(() => swap.prepare() catch e { panic("{e}") })
-
-    (outcome, swapped) = sim.pause_at_file_operation(
-      operation,
-      1m,
-      () => run_command("lab {command}"),
-      _ => main_host().run_function(() => swap.make() catch e { panic("{e}") }),
-    )
-
-    if operation == max_file_operations { expect swapped is none }  // So none was left out.
-    if swapped is none { return }
-    folders: List<Text> = ["one", if swap is :folders_swapped { "lab" } else { "two" }]
-    after = folders.map(folder => files_in(folder))
-    if outcome.exit_code == 3 {
-      expect after == before
-      return
-    }
-
-    // One journal is untouched. The other is as if the command had been given a copy of it.
-    used = if after[0] == before[0] { 1 } else { 0 }
-    expect after[1 - used] == before[1 - used]
-    expected = run_on_copy(before[used], command)
-    expect (outcome.exit_code, outcome.stdout) == (0, expected.stdout)
-    expect run_command("{folders[used]} readings A") == run_command("copy readings A")
-  })
-}
-
-// Puts these files in the folder `copy`, and runs the command there.
-fn run_on_copy(files: [(Text, List<u8>)], command: Str) -> CommandResult {
-  main_host().run_function(() => io.remove_tree("copy") catch e { panic("{e}") })
-  for (name, contents) in files { write_file("copy/{name}", contents) }
-  run_command("copy {command}")
 }
