@@ -1,10 +1,10 @@
 // What main does itself: reading the command line, and printing. src/tests has the other subjects.
-import server/scenarios { run_command, start_command }
-import ./tests/scenes { spinner, with_specimen }
+import server/scenarios { start_command }
+import ./tests/scenes { spinner, try_spinner, with_specimen }
 
 test "a malformed command line logs nothing" with scenarios {
   with_specimen(() => {
-    for arguments in [
+    for command in [
       "log A NRM 0 1 2 3",
       "log A NRM -1 1 2 3",
       "log A NRM 1.0 1 2 3",
@@ -27,11 +27,11 @@ test "a malformed command line logs nothing" with scenarios {
       "start B",
       "start B --positions 0",
     ] {
-      expect run_command("lab {arguments}").exit_code == 2
+      expect try_spinner(command).exit_code == 2
     }
 
     expect spinner("readings A") == "step  reading  x  y  z\n"
-    expect run_command("lab readings B").exit_code == 1
+    expect try_spinner("readings B").exit_code == 1
   })
 }
 

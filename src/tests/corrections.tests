@@ -1,7 +1,8 @@
 // Renaming, withdrawing and restoring steps.
 import server/scenarios { run_command }
 import ./scenes {
-  expect_refusal, exported, failure, measure, run_all, spinner, with_no_journal, with_specimen,
+  expect_refusal, exported, failure, measure, run_all, spinner, try_spinner, with_no_journal,
+  with_specimen,
 }
 
 test "a renamed step joins the other, at the place of their earliest reading" with scenarios {
@@ -58,7 +59,7 @@ test "a rename that's refused says why, and records nothing" with scenarios {
     expect_refusal("rename A X Y", "both steps have a reading in position 2")
     expect_refusal("rename A X Z", "both steps have a background")
     expect_refusal("rename B X W", "no specimen of that name has been started")
-    expect run_command("lab rename A X 'AF 10'").exit_code == 2
+    expect try_spinner("rename A X 'AF 10'").exit_code == 2
     expect run_command("lob rename A X W") == failure(3, "there's no journal in that folder")
   })
 }

@@ -1,21 +1,23 @@
 // Kills, power cuts and failing disks lose nothing that was confirmed or shown, and double nothing.
-import server/scenarios {
-  DiskFault, check_all_or_nothing, power_loss, read_file, run_command, set_disk_fault,
-}
+import server/scenarios { DiskFault, check_all_or_nothing, power_loss, read_file, set_disk_fault }
 import ./scenes {
-  Action, corrected_state, corrections, kill_before_sync, nearly_done_readings, next_commands,
-  spinner, state_commands, tear_write, with_log_moved, with_no_journal, with_slips,
-  with_step_nearly_done,
+  Action, Remedy, kill_before_sync, nearly_done_readings, nearly_done_reads, slips_reads, spinner,
+  tear_write, try_spinner, with_log_moved, with_no_journal, with_slips, with_step_nearly_done,
+}
+
+// Tries a kill, a power cut and a disk failure at each of the command's file operations.
+fn expect_all_or_nothing(command: Str, reads: [Text], ignored_files: [Text] = []) {
+  // The note of the log's length may lag behind the log, as a test below shows.
+  check_all_or_nothing(
+    "lab {command}",
+    reads: reads.map(other => "lab {other}"),
+    ignored_files: ignored_files + ["lab/readings.end"],
+  )
 }
 
 test "whatever fails, a command is logged whole or not at all" with scenarios {
-  command = each(Action.finish_step, Action.replace_first, Action.start_another)
-  with_step_nearly_done(() => {
-    // That file only notes the log's length, and may lag behind it, as the next test shows.
-    check_all_or_nothing(command.arguments, reads: state_commands, ignored_files: [
-      "lab/readings.end",
-    ])
-  })
+  action = each(Action.finish_step, Action.replace_first, Action.start_another)
+  with_step_nearly_done(() => expect_all_or_nothing(action.command, nearly_done_reads))
 }
 
 test "a reading is kept even if the note of the log's length is lost" with scenarios {
@@ -23,7 +25,7 @@ test "a reading is kept even if the note of the log's length is lost" with scena
     old_note = read_file("lab/readings.end")
     outcome = simulate(
       replay: "error(Disk.sync, 2, failed(other)), error(Disk.sync_yielding, 2, failed(other))",
-      () => run_command(Action.finish_step.arguments),
+      () => try_spinner(Action.finish_step.command),
     )
     expect outcome.exit_code == 0
     power_loss()
@@ -35,7 +37,7 @@ test "a reading is kept even if the note of the log's length is lost" with scena
 
 test "whatever fails while a journal is created, starting again works" with scenarios {
   with_no_journal(() => {
-    simulate(() => { _ = run_command("lab start A --positions 1") })
+    simulate(() => { _ = try_spinner("start A --positions 1") })
     _ = spinner("start A --positions 1")
     _ = spinner("log A NRM 1 1 2 3")
     power_loss()
@@ -47,11 +49,11 @@ test "a disk that fails as a journal is created doesn't leave it looking damaged
   fault = each(DiskFault.full, DiskFault.error_after(each(0..24)))
   with_no_journal(() => {
     set_disk_fault(fault, optional: true)
-    _ = run_command("lab start A --positions 1")
+    _ = try_spinner("start A --positions 1")
     set_disk_fault(:ok)
 
     // This opens and closes the log, and adds no record to it.
-    expect not run_command("lab log B NRM 1 1 2 3").stderr.contains("damaged")
+    expect not try_spinner("log B NRM 1 1 2 3").stderr.contains("damaged")
     _ = spinner("start A --positions 1")
     expect spinner("readings A") == "step  reading  x  y  z\n"
   })
@@ -61,7 +63,7 @@ test "on a full disk, a reading is refused and the journal can still be read" wi
   with_step_nearly_done(() => {
     readings = spinner("readings A")
     set_disk_fault(:full)
-    outcome = run_command(Action.finish_step.arguments)
+    outcome = try_spinner(Action.finish_step.command)
     expect outcome.exit_code == 3 and outcome.stdout == ""
     expect outcome.stderr.contains("full")
     expect spinner("readings A") == readings
@@ -73,7 +75,7 @@ test "on a full disk, a reading is refused and the journal can still be read" wi
 
 test "after a crash, a step is reported only if its last reading was kept" with scenarios {
   with_step_nearly_done(() => {
-    outcome = simulate(() => run_command(Action.finish_step.arguments))
+    outcome = simulate(() => try_spinner(Action.finish_step.command))
     readings = spinner("readings A")
     was_kept = readings.contains("position 2")
     if outcome.exit_code == 0 { expect was_kept }
@@ -97,10 +99,9 @@ test "a reading that any command has shown or confirmed survives a power cut" wi
   fault = each(DiskFault.full, DiskFault.error_after(each(0..24)))
   moves = each(0, 1)
   with_log_moved(moves, _ => {
-    killed = simulate(replay: kill_before_sync, () => run_command(Action.finish_step.arguments))
-    expect killed.exit_code == 137
+    kill_before_sync()
     set_disk_fault(fault, optional: true)
-    outcome = run_command(next.arguments)
+    outcome = try_spinner(next.command)
     set_disk_fault(:ok)
     power_loss()
 
@@ -115,9 +116,9 @@ test "after a failed sync and a kill, running the command again makes it safe" w
   syncs_left = each(0..4)
   with_step_nearly_done(() => {
     set_disk_fault(:error_after(syncs_left), optional: true)
-    simulate(only: [:crash], () => { _ = run_command(Action.finish_step.arguments) })
+    simulate(only: [:crash], () => { _ = try_spinner(Action.finish_step.command) })
     set_disk_fault(:ok)
-    expect run_command(Action.finish_step.arguments).exit_code == 0
+    expect try_spinner(Action.finish_step.command).exit_code == 0
     power_loss()
     expect spinner("readings A") == "{nearly_done_readings}NRM   position 2  4  6  8\n"
   })
@@ -125,10 +126,9 @@ test "after a failed sync and a kill, running the command again makes it safe" w
 
 test "a step that's exported after a failed sync and a kill survives a power cut" with scenarios {
   with_step_nearly_done(() => {
-    killed = simulate(replay: kill_before_sync, () => run_command(Action.finish_step.arguments))
-    expect killed.exit_code == 137
+    kill_before_sync()
     set_disk_fault(:error)
-    expect run_command("lab export A").exit_code == 3
+    expect try_spinner("export A").exit_code == 3
     set_disk_fault(:ok)
     path = spinner("export A")
     power_loss()
@@ -138,13 +138,13 @@ test "a step that's exported after a failed sync and a kill survives a power cut
 
 test "what a listing or a refusal shows after any kill survives a power cut" with scenarios {
   syncs_left = each(0..8)
-  look = each("lab readings A", Action.finish_other.arguments)
+  look = each("readings A", Action.finish_other.command)
   fault = each(DiskFault.ok, DiskFault.full)
   with_step_nearly_done(() => {
     set_disk_fault(:error_after(syncs_left), optional: true)
-    simulate(only: [:crash], () => { _ = run_command(Action.finish_step.arguments) })
+    simulate(only: [:crash], () => { _ = try_spinner(Action.finish_step.command) })
     set_disk_fault(fault, optional: true)
-    outcome = run_command(look)
+    outcome = try_spinner(look)
     set_disk_fault(:ok)
     if fault is :ok { expect outcome.exit_code != 3 }
 
@@ -162,27 +162,28 @@ test "whatever fails while the log is moved, no reading is lost" with scenarios 
     tear_write()
 
     // An interrupted move can leave a stale copy in the old file, which damage.tests covers.
-    ignored_files: List<Text> = [old_file, "lab/readings.end", "lab/readings.torn"]
-    check_all_or_nothing(
-      Action.finish_step.arguments,
-      reads: state_commands,
-      ignored_files: ignored_files,
-    )
+    leftovers: List<Text> = [old_file, "lab/readings.torn"]
+    expect_all_or_nothing(Action.finish_step.command, nearly_done_reads, leftovers)
   })
 }
 
 test "a reading with next that's rerun after any crash is logged once, and lasts" with scenarios {
-  at = each(0..2)
-  (line, row) = [
-    ("logged A NRM position 2 (step complete)\n", "NRM   position 2  4  6  8\n"),
+  // The step is then either full, or has another position that a rerun could spill into.
+  (command, line, row) = each(
     (
+      "log A NRM next 4 6 8",
+      "logged A NRM position 2 (step complete)\n",
+      "NRM   position 2  4  6  8\n",
+    ),
+    (
+      "log A AF10 next 4 6 8",
       "logged A AF10 position 1 (step incomplete: 1 of 2 positions, no background)\n",
       "AF10  position 1  4  6  8\n",
     ),
-  ][at]
+  )
   with_step_nearly_done(() => {
-    outcome = simulate(() => run_command("lab {next_commands[at]}"))
-    rerun = spinner(next_commands[at])
+    outcome = simulate(() => try_spinner(command))
+    rerun = spinner(command)
     expect rerun == "already {line}" or (rerun == line and outcome.exit_code != 0)
     power_loss()
     expect spinner("readings A") == "{nearly_done_readings}{row}"
@@ -190,30 +191,27 @@ test "a reading with next that's rerun after any crash is logged once, and lasts
 }
 
 test "whatever fails, a correction is made wholly or not at all" with scenarios {
-  correction = each(corrections)
-  with_slips(() => {
-    check_all_or_nothing("lab {correction}", reads: corrected_state, ignored_files: [
-      "lab/readings.end",
-    ])
-  })
+  remedy = each(Remedy.all)
+  with_slips(() => expect_all_or_nothing(remedy.command, slips_reads))
 }
 
 test "a correction that's rerun after any crash is made once, and lasts" with scenarios {
-  at = each(0..3)
-  line = [
-    "renamed A NRN to NRM (step complete)\n",
-    "withdrawn A NRM\n",
-    "restored A AF10 (step incomplete: 0 of 2 positions, background read)\n",
-  ][at]
+  remedy = each(Remedy.all)
+  line = match remedy {
+    :rename => "renamed A NRN to NRM (step complete)\n"
+    :withdraw => "withdrawn A NRM\n"
+    :restore => "restored A AF10 (step incomplete: 0 of 2 positions, background read)\n"
+  }
+
   with_slips(() => {
     before = spinner("status A")
-    outcome = simulate(() => run_command("lab {corrections[at]}"))
+    outcome = simulate(() => try_spinner(remedy.command))
     was_made = spinner("status A") != before
     if outcome.exit_code == 0 { expect was_made }
 
     power_loss()
-    expect spinner(corrections[at]) == if was_made { "already {line}" } else { line }
+    expect spinner(remedy.command) == if was_made { "already {line}" } else { line }
     power_loss()
-    expect spinner(corrections[at]) == "already {line}"
+    expect spinner(remedy.command) == "already {line}"
   })
 }

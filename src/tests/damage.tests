@@ -5,8 +5,8 @@ import server/scenarios {
 import server/wal { ended }
 import ./files { file_with_log, files_in, log_contents, log_paths, sync_files, written_part }
 import ./scenes {
-  Action, corrections, failure, kill_before_sync, measure, nearly_done_readings, spinner,
-  tear_write, with_log_moved, with_no_journal, with_slips, with_specimen, with_step_nearly_done,
+  Action, Remedy, failure, kill_before_sync, measure, nearly_done_readings, spinner, tear_write,
+  try_spinner, with_log_moved, with_no_journal, with_slips, with_specimen, with_step_nearly_done,
 }
 
 // What may be left of a file.
@@ -38,20 +38,20 @@ fn swap_readings(file: Str, first: Int, second: Int) {
 // Expects that the journal either still shows what it did, or is reported as unusable and left
 // alone.
 fn expect_intact_or_refused(readings: Str) {
-  shown = run_command("lab readings A")
+  shown = try_spinner("readings A")
   expect (shown.exit_code, shown.stdout) == (0, readings)
     or (shown.exit_code, shown.stdout) == (3, "")
 
   // A simulation may cut the power after the next command, and that mustn't count as its change.
   sync_files()
   files = log_contents()
-  logged = run_command(Action.finish_step.arguments)
+  logged = try_spinner(Action.finish_step.command)
   if logged.exit_code == 0 {
     expect spinner("readings A") == "{readings}NRM   position 2  4  6  8\n"
   } else {
     expect logged.exit_code == 3
     expect log_contents() == files
-    expect run_command("lab start A --positions 2").exit_code == 3
+    expect try_spinner("start A --positions 2").exit_code == 3
   }
 }
 
@@ -91,7 +91,7 @@ test "a lost end is still noticed after a power cut" with scenarios {
     contents = written_part(file)
     within_last_record = contents.size - 40
     write_file(file, contents[..within_last_record])
-    outcome = run_command("lab readings A")
+    outcome = try_spinner("readings A")
     expect (outcome.exit_code, outcome.stdout) == (3, "")
     expect outcome.stderr.contains("remove readings.end and readings.seal to go on")
   })
@@ -102,7 +102,7 @@ test "a lost end is noticed even if the note of the log's length is gone" with s
     contents = written_part("lab/readings.0")
     write_file("lab/readings.0", contents[..contents.size - 40])
     remove_file("lab/readings.end")
-    outcome = run_command("lab readings A")
+    outcome = try_spinner("readings A")
     expect (outcome.exit_code, outcome.stdout) == (3, "")
 
     expect outcome.stderr.contains("remove readings.seal to go on")
@@ -114,12 +114,12 @@ test "a lost end is noticed even if the note of the log's length is gone" with s
 
 test "a step that's exported after a kill is missed if the log then loses its end" with scenarios {
   with_step_nearly_done(() => {
-    _ = simulate(replay: kill_before_sync, () => run_command(Action.finish_step.arguments))
+    kill_before_sync()
     expect spinner("export A").contains("\nNRM,2,4,6,")
     file = file_with_log()
     contents = written_part(file)
     write_file(file, contents[..contents.size - 40])
-    outcome = run_command("lab export A")
+    outcome = try_spinner("export A")
     expect (outcome.exit_code, outcome.stdout) == (3, "")
   })
 }
@@ -138,7 +138,7 @@ test "the copy that an interrupted move leaves is never taken for the journal" w
   remains = each(Remains.nothing, Remains.no_bytes)
   with_step_nearly_done(() => {
     tear_write()
-    simulate(() => { _ = run_command(Action.begin_step.arguments) })
+    simulate(() => { _ = try_spinner(Action.begin_step.command) })
     expect spinner("readings A").starts_with(nearly_done_readings)
     _ = spinner("background A AF10 1 2 3")
     _ = spinner("background A AF20 1 2 3")
@@ -162,8 +162,8 @@ test "a journal that has lost all its records doesn't pass for a new one" with s
     files = log_contents()
     note = read_file_bytes("lab/readings.end")
 
-    for command in ["lab steps A", Action.finish_step.arguments, "lab start A --positions 2"] {
-      expect run_command(command) == failure(
+    for command in ["steps A", Action.finish_step.command, "start A --positions 2"] {
+      expect try_spinner(command) == failure(
         3,
         "the journal is damaged: readings.0 and readings.1 have lost their records, "
           + "so keep its files and restore a backup",
@@ -177,7 +177,7 @@ test "a journal's first record is missed, even after a power cut" with scenarios
   with_specimen(() => {
     power_loss()
     for file in log_paths { write_file(file, "") }
-    expect run_command("lab start A --positions 4").exit_code == 3
+    expect try_spinner("start A --positions 4").exit_code == 3
   })
 }
 
@@ -203,22 +203,22 @@ test "a log from before it moved isn't taken for the journal" with scenarios {
     tear_write()
     _ = spinner("background A NRM 1 1 1")
     for at, file in log_paths { write_file(file, older[at]) }
-    outcome = run_command("lab readings A")
+    outcome = try_spinner("readings A")
     expect (outcome.exit_code, outcome.stdout) == (3, "")
-    expect run_command(Action.finish_step.arguments).exit_code == 3
+    expect try_spinner(Action.finish_step.command).exit_code == 3
     expect log_contents() == older
   })
 }
 
 test "a correction that the log has lost is damage" with scenarios {
-  correction = each(corrections)
+  correction = each(Remedy.all).command
   with_slips(() => {
     older = log_contents()
     _ = spinner(correction)
     for at, file in log_paths { write_file(file, older[at]) }
     remove_file("lab/readings.end")
     for command in ["status A", "specimens", "export A", correction] {
-      outcome = run_command("lab {command}")
+      outcome = try_spinner(command)
       expect (outcome.exit_code, outcome.stdout) == (3, "")
     }
   })
@@ -229,7 +229,7 @@ test "readings that have changed places in a moved log are damage" with scenario
     tear_write()
     _ = spinner("start B --positions 1")
     swap_readings(file_with_log(), 0, 1)
-    outcome = run_command("lab readings A")
+    outcome = try_spinner("readings A")
     expect (outcome.exit_code, outcome.stdout) == (3, "")
   })
 }
@@ -282,12 +282,12 @@ test "whatever becomes of the log's files, the journal is whole or is refused" (
     }
 
     files = files_in("lab")
-    shown = run_command("lab readings A")
+    shown = try_spinner("readings A")
     expect (shown.exit_code, shown.stdout) == (0, readings)
       or (shown.exit_code, shown.stdout) == (3, "")
 
     // A write mustn't build on part of a journal either.
-    if run_command("lab start A --positions 2").exit_code == 3 {
+    if try_spinner("start A --positions 2").exit_code == 3 {
       expect files_in("lab") == files
     } else {
       expect spinner("readings A") == readings
@@ -338,7 +338,7 @@ test "whichever files are missing or damaged, a refusal changes none" with scena
   command = each("steps A", "specimens", "log A AF10 next 1 2 3", "start B --positions 1")
   with_any_damage(() => {
     before = files_in("lab")
-    if run_command("lab {command}").exit_code == 3 { expect files_in("lab") == before }
+    if try_spinner(command).exit_code == 3 { expect files_in("lab") == before }
   })
 }
 
@@ -365,16 +365,16 @@ test "a changed byte, a zeroed spare or a stray record is reported with advice" 
       })
     }
 
-    outcome = run_command("lab specimens")
+    outcome = try_spinner("specimens")
     expect_damage_advice(outcome)
     expect not outcome.stderr.contains("remove")
   })
 }
 
 test "every refusal for damage gives advice, and any way out that it offers works" with scenarios {
-  command = each("lab steps A", "lab start B --positions 1")
+  command = each("steps A", "start B --positions 1")
   with_any_damage(() => {
-    outcome = run_command(command)
+    outcome = try_spinner(command)
     if outcome.exit_code != 3 { return }
     expect_damage_advice(outcome)
 
@@ -383,7 +383,7 @@ test "every refusal for damage gives advice, and any way out that it offers work
       if offered.contains(name) { remove_file("lab/{name}") }
     }
 
-    expect run_command(command).exit_code == 0
+    expect try_spinner(command).exit_code == 0
   })
 }
 
@@ -391,6 +391,6 @@ test "files that aren't a journal's are reported with advice" with scenarios {
   with_no_journal(() => {
     text = "This is not a journal, and it is long enough not to be taken for an empty one.\n"
     for file in log_paths { write_file(file, text) }
-    expect_damage_advice(run_command("lab specimens"))
+    expect_damage_advice(try_spinner("specimens"))
   })
 }

@@ -1,6 +1,6 @@
 // Starting a run, and logging and replacing its readings.
 import server/scenarios { run_command }
-import ./scenes { failure, spinner, with_no_journal, with_specimen }
+import ./scenes { failure, spinner, try_spinner, with_no_journal, with_specimen }
 
 test "each reading is confirmed, and is replayed exactly" with scenarios {
   with_specimen(() => {
@@ -33,17 +33,17 @@ test "a refused command says why, and changes nothing" with scenarios {
   with_specimen(() => {
     _ = spinner("log A NRM 1 1 2 3")
     before = spinner("readings A")
-    expect run_command("lab log A NRM 1 1 2 4")
+    expect try_spinner("log A NRM 1 1 2 4")
       == failure(1, "that was already read as 1 2 3 (to change it, add --replace)")
-    expect run_command("lab log A NRM 2 1 2 3 --replace")
+    expect try_spinner("log A NRM 2 1 2 3 --replace")
       == failure(1, "there's no such reading to replace")
-    expect run_command("lab log A NRM 3 1 2 3")
+    expect try_spinner("log A NRM 3 1 2 3")
       == failure(1, "that specimen's last holder position is 2")
-    expect run_command("lab start A --positions 4")
+    expect try_spinner("start A --positions 4")
       == failure(1, "that specimen was started with --positions 2")
-    expect run_command("lab log B NRM 1 1 2 3")
+    expect try_spinner("log B NRM 1 1 2 3")
       == failure(1, "no specimen of that name has been started")
-    expect run_command("lab readings B") == failure(1, "no specimen of that name has been started")
+    expect try_spinner("readings B") == failure(1, "no specimen of that name has been started")
     expect run_command("lob log A NRM 2 1 2 3") == failure(3, "there's no journal in that folder")
     expect spinner("readings A") == before
   })
@@ -76,7 +76,7 @@ test "a holder with one position is measured, corrected and reported" with scena
     expect spinner("background C-1 AF7,5 1 1 1")
       == "logged C-1 AF7,5 background (step incomplete: 0 of 1 positions, background read)\n"
     expect spinner("log C-1 AF7,5 1 9 9 9") == "logged C-1 AF7,5 position 1 (step complete)\n"
-    expect run_command("lab log C-1 AF7,5 1 1 -2 1")
+    expect try_spinner("log C-1 AF7,5 1 1 -2 1")
       == failure(1, "that was already read as 9 9 9 (to change it, add --replace)")
     expect spinner("log C-1 AF7,5 1 1 -2 1 --replace")
       == "logged C-1 AF7,5 position 1 (step complete)\n"

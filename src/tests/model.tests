@@ -1,8 +1,8 @@
 // Runs generated commands on both the program and a simple model, and compares their answers. The
 // model shares no code with the program, so that one slip can't change both.
 import random
-import server/scenarios { power_loss, run_command }
-import ./scenes { already_counted, failure, spinner, tear_write, with_specimen }
+import server/scenarios { power_loss }
+import ./scenes { already_counted, failure, spinner, tear_write, try_spinner, with_specimen }
 
 // There are few names, so that generated commands often meet, and one begins with the other.
 table Specimen | text: Str | positions: Int {
@@ -26,12 +26,12 @@ data Attempt {
 
 fn Attempt.components(self) -> List<Int> { [Int(@value), 1 - Int(@value), 3 * Int(@value)] }
 
-fn Attempt.arguments(self) -> Text {
-  command = if @place == 0 { "background" } else { "log" }
+fn Attempt.command(self) -> Text {
+  verb = if @place == 0 { "background" } else { "log" }
   position = if @place == 0 { "" } else { "{@place}" }
   numbers = @components().map(n => "{n}").join(" ")
   flag = if @replace { "--replace" } else { "" }
-  "lab {command} {@specimen.text} {@step.name} {position} {numbers} {flag}"
+  "{verb} {@specimen.text} {@step.name} {position} {numbers} {flag}"
 }
 
 type Fix = rename(Step, Step) | withdraw(Step) | restore(Step)
@@ -209,7 +209,7 @@ fn expect_fix(edit model: Model, fix: Fix) {
   is_repeat = model.last_fix == fix
   is_accepted = is_repeat or model.make(fix)
   name = model.specimen.text
-  (arguments, line) = match fix {
+  (command, line) = match fix {
     :rename(from, to) => (
       "rename {name} {from.name} {to.name}",
       "renamed {name} {from.name} to {to.name} ({model.progress(to)})",
@@ -219,7 +219,7 @@ fn expect_fix(edit model: Model, fix: Fix) {
       ("restore {name} {step.name}", "restored {name} {step.name} ({model.progress(step)})")
   }
 
-  outcome = run_command("lab {arguments}")
+  outcome = try_spinner(command)
   printed = if is_repeat { "already {line}\n" } else if is_accepted { "{line}\n" } else { "" }
   expect (outcome.exit_code, outcome.stdout) == (if is_accepted { 0 } else { 1 }, printed)
 }
@@ -236,7 +236,7 @@ fn expect_next(edit model: Model, step: Step, value: i8) {
   }
 
   numbers = attempt.components().map(n => "{n}").join(" ")
-  outcome = run_command("lab log {specimen.text} {step.name} next {numbers}")
+  outcome = try_spinner("log {specimen.text} {step.name} next {numbers}")
 
   var verb = "logged"
   if model.last_in_turn is some(last) and last.step == step and last.value == value {
@@ -302,7 +302,7 @@ fn expect_like_model(requests: [Request]) {
       match request {
         :log(attempt) => {
           if attempt.follows_torn_write { tear_write() }
-          expect run_command(attempt.arguments()).exit_code
+          expect try_spinner(attempt.command()).exit_code
             == models[Int(attempt.specimen)].log(attempt)
         }
         :next(specimen, step, value) => expect_next(edit models[Int(specimen)], step, value)

@@ -1,8 +1,8 @@
 // Logging with `next` in place of a position's number.
-import server/scenarios { run_command }
+import server/scenarios
 import ./scenes {
-  already_counted, expect_refusal, exported, failure, run_all, spinner, with_no_journal,
-  with_specimen,
+  already_counted, expect_refusal, exported, failure, run_all, spinner, try_spinner,
+  with_no_journal, with_specimen,
 }
 
 test "next and numbers are mixed within a step, until it has every position" with scenarios {
@@ -12,11 +12,11 @@ test "next and numbers are mixed within a step, until it has every position" wit
       == "logged BX-2 NRM position 1 (step incomplete: 1 of 3 positions, no background)\n"
     expect spinner("log BX-2 NRM 3 4 5 12")
       == "logged BX-2 NRM position 3 (step incomplete: 2 of 3 positions, no background)\n"
-    expect run_command("lab log BX-2 NRM next 6 6 6 --replace")
+    expect try_spinner("log BX-2 NRM next 6 6 6 --replace")
       == failure(2, "--replace needs a position's number, not next (see --help)")
     expect spinner("log BX-2 NRM next 2 4 13")
       == "logged BX-2 NRM position 2 (step incomplete: 3 of 3 positions, no background)\n"
-    expect run_command("lab log BX-2 NRM next 7 8 9")
+    expect try_spinner("log BX-2 NRM next 7 8 9")
       == failure(1, "that step has a reading in every position")
     expect spinner("log BX-2 next next 1 0 -1")
       == "logged BX-2 next position 1 (step incomplete: 1 of 3 positions, no background)\n"

@@ -1,7 +1,7 @@
 // What `steps`, `export`, `status` and `specimens` show.
-import server/scenarios { run_command }
+import server/scenarios
 import ./scenes {
-  already_counted, expect_refusal, failure, measure, run_all, spinner, with_no_journal,
+  already_counted, expect_refusal, failure, measure, run_all, spinner, try_spinner, with_no_journal,
   with_specimen,
 }
 
@@ -104,7 +104,7 @@ test "status shows what each step needs, or how its positions scatter" with scen
       "AF20 needs 1-4",
       "AF30 needs 2-3 background",
     ]
-    expect run_command("lab status B") == failure(1, "no specimen of that name has been started")
+    expect try_spinner("status B") == failure(1, "no specimen of that name has been started")
   })
 }
 
@@ -137,7 +137,7 @@ test "status is quick for a holder with a huge number of positions" with scenari
 
 test "specimens are listed in the order started, with the steps that they have" with scenarios {
   with_no_journal(() => {
-    expect run_command("lab specimens") == failure(3, "there's no journal in that folder")
+    expect try_spinner("specimens") == failure(3, "there's no journal in that folder")
     run_all(["start Z --positions 1", "start A --positions 2", "start M --positions 1"])
     for step in ["NRM", "AF10", "AF20"] { measure(step, 1) }
     run_all([

@@ -4,9 +4,12 @@ import server/scenarios { CommandResult, read_file_bytes, run_command, write_fil
 import ../main
 import ./files { file_with_log, log_paths, sync_files, written_part }
 
-// Runs a command on the journal lab, and expects it to succeed. Returns what it printed.
-pub fn spinner(arguments: Str) -> Text {
-  outcome = run_command("lab {arguments}")
+// Runs a command on the journal lab. The tests write each command without that first argument.
+pub fn try_spinner(command: Str) -> CommandResult { run_command("lab {command}") }
+
+// Expects the command to succeed, and returns what it printed.
+pub fn spinner(command: Str) -> Text {
+  outcome = try_spinner(command)
   expect outcome.exit_code == 0
   outcome.stdout
 }
@@ -20,10 +23,10 @@ pub fn failure(exit_code: Int, message: Str) -> CommandResult {
 }
 
 // Expects the command to be refused for this reason, and to record nothing.
-pub fn expect_refusal(arguments: Str, reason: Str) {
+pub fn expect_refusal(command: Str, reason: Str) {
   seal = read_file_bytes("lab/readings.seal")
   readings = spinner("readings A")
-  expect run_command("lab {arguments}") == failure(1, reason)
+  expect try_spinner(command) == failure(1, reason)
   expect spinner("readings A") == readings and read_file_bytes("lab/readings.seal") == seal
 }
 
@@ -68,19 +71,17 @@ pub const nearly_done_readings = """
   """
 
 // Commands to run in that scene.
-pub table Action | arguments: Str {
-  finish_step    | "lab log A NRM 2 4 6 8"
-  finish_other   | "lab log A NRM 2 5 5 5"
-  begin_step     | "lab background A AF10 1 2 3"
-  replace_first  | "lab log A NRM 1 9 9 9 --replace"
-  start_another  | "lab start B --positions 4"
-  export         | "lab export A"
+pub table Action | command: Str {
+  finish_step    | "log A NRM 2 4 6 8"
+  finish_other   | "log A NRM 2 5 5 5"
+  begin_step     | "background A AF10 1 2 3"
+  replace_first  | "log A NRM 1 9 9 9 --replace"
+  start_another  | "start B --positions 4"
+  export         | "export A"
 }
 
-pub const state_commands: List<Text> = ["lab readings A", "lab export A", "lab readings B"]
-
-// The step is then either full, or has another position that a rerun could spill into.
-pub const next_commands: List<Text> = ["log A NRM next 4 6 8", "log A AF10 next 4 6 8"]
+// Commands that show the state of that scene.
+pub const nearly_done_reads: List<Text> = ["readings A", "export A", "readings B"]
 
 // Runs a scene in which the last reading of NRM was logged under NRN, and AF10 has been withdrawn.
 pub fn with_slips(scene: fn()) {
@@ -91,12 +92,21 @@ pub fn with_slips(scene: fn()) {
 }
 
 // Corrections to make in that scene.
-pub const corrections: List<Text> = ["rename A NRN NRM", "withdraw A NRM", "restore A AF10"]
+pub table Remedy | command: Str {
+  rename         | "rename A NRN NRM"
+  withdraw       | "withdraw A NRM"
+  restore        | "restore A AF10"
+}
 
-pub const corrected_state: List<Text> = ["lab readings A", "lab status A"]
+// Commands that show the state of that scene.
+pub const slips_reads: List<Text> = ["readings A", "status A"]
 
-// The command is killed after its write, and before its sync.
-pub const kill_before_sync = "crash(Disk.sync_yielding, 1)"
+// Logs the last reading of NRM, and kills that command after its write and before its sync.
+pub fn kill_before_sync() {
+  killed =
+    simulate(replay: "crash(Disk.sync_yielding, 1)", () => try_spinner(Action.finish_step.command))
+  expect killed.exit_code == 137
+}
 
 // Leaves the journal as a power cut would, halfway through writing a record for another specimen.
 pub fn tear_write() {

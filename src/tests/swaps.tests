@@ -4,7 +4,7 @@ import io
 import sim
 import server/scenarios { CommandResult, main_host, remove_file, run_command, write_file }
 import ./files { files_in }
-import ./scenes { tear_write, with_step_nearly_done }
+import ./scenes { tear_write, try_spinner, with_step_nearly_done }
 
 // Puts these files in the folder `copy`, and runs the command there.
 fn run_on_copy(files: [(Text, List<u8>)], command: Str) -> CommandResult {
@@ -68,7 +68,7 @@ test "whenever a journal is swapped, a command works on just one of the two" wit
     (outcome, swapped) = sim.pause_at_file_operation(
       operation,
       1m,
-      () => run_command("lab {command}"),
+      () => try_spinner(command),
       _ => main_host().run_function(() => swap.make() catch e { panic("{e}") }),
     )
 
