@@ -3,7 +3,7 @@ import server/scenarios {
   CommandResult, main_host, power_loss, read_file_bytes, remove_file, run_command, write_file,
 }
 import server/wal { ended }
-import ./files { file_with_log, files_in, log_contents, log_paths, sync_files, written_part }
+import ./files { contents_of, file_with_log, files_in, log_paths, sync_files, written_part }
 import ./scenes {
   Action, Remedy, failure, kill_before_sync, measure, nearly_done_readings, spinner, tear_write,
   try_spinner, with_log_moved, with_no_journal, with_slips, with_specimen, with_step_nearly_done,
@@ -13,7 +13,7 @@ import ./scenes {
 type Remains = nothing | no_bytes | first_byte | first_line | zeros
 
 fn reduce_file(path: Str, remains: Remains) {
-  contents = read_file_bytes(path) else panic("the scene has that file")
+  contents = contents_of(path)
   match remains {
     :nothing => remove_file(path)
     :no_bytes => write_file(path, "")
@@ -44,13 +44,13 @@ fn expect_intact_or_refused(readings: Str) {
 
   // A simulation may cut the power after the next command, and that mustn't count as its change.
   sync_files()
-  files = log_contents()
+  files = files_in("lab")
   logged = try_spinner(Action.finish_step.command)
   if logged.exit_code == 0 {
     expect spinner("readings A") == "{readings}NRM   position 2  4  6  8\n"
   } else {
     expect logged.exit_code == 3
-    expect log_contents() == files
+    expect files_in("lab") == files
     expect try_spinner("start A --positions 2").exit_code == 3
   }
 }
@@ -60,7 +60,7 @@ test "a changed byte or a lost end never passes for a shorter journal" with scen
   at = each(0..340)
   is_cut = each(true, false)
   with_log_moved(moves, file => {
-    var contents = read_file_bytes(file) else panic("the scene has a journal")
+    var contents = contents_of(file)
     expect contents[330..].all(byte => byte == 0)  // The rest of the file is padding.
     if is_cut { contents.truncate(at) } else { contents[at] ^= 1 }
     write_file(file, contents)
@@ -159,8 +159,7 @@ test "a journal that has lost all its records doesn't pass for a new one" with s
     reduce_file("lab/readings.0", first)
     reduce_file("lab/readings.1", second)
     if is_note_empty { reduce_file("lab/readings.end", :no_bytes) }
-    files = log_contents()
-    note = read_file_bytes("lab/readings.end")
+    files = files_in("lab")
 
     for command in ["steps A", Action.finish_step.command, "start A --positions 2"] {
       expect try_spinner(command) == failure(
@@ -168,7 +167,7 @@ test "a journal that has lost all its records doesn't pass for a new one" with s
         "the journal is damaged: readings.0 and readings.1 have lost their records, "
           + "so keep its files and restore a backup",
       )
-      expect log_contents() == files and read_file_bytes("lab/readings.end") == note
+      expect files_in("lab") == files
     }
   })
 }
@@ -186,7 +185,7 @@ test "a copy that stopped partway is left alone, so that it can be finished" wit
     measure("NRM", 1)
     measure("AF10", 2)
     log = written_part("lab/readings.0")
-    write_file("copy/readings.seal", read_file_bytes("lab/readings.seal") else panic("it's sealed"))
+    write_file("copy/readings.seal", contents_of("lab/readings.seal"))
     write_file("copy/readings.0", log[..300])
     before = files_in("copy")
     expect run_command("copy steps A").exit_code == 3
@@ -199,21 +198,22 @@ test "a copy that stopped partway is left alone, so that it can be finished" wit
 
 test "a log from before it moved isn't taken for the journal" with scenarios {
   with_specimen(() => {
-    older = log_contents()
+    older = log_paths.map(contents_of)
     tear_write()
     _ = spinner("background A NRM 1 1 1")
     for at, file in log_paths { write_file(file, older[at]) }
+    files = files_in("lab")
     outcome = try_spinner("readings A")
     expect (outcome.exit_code, outcome.stdout) == (3, "")
     expect try_spinner(Action.finish_step.command).exit_code == 3
-    expect log_contents() == older
+    expect files_in("lab") == files
   })
 }
 
 test "a correction that the log has lost is damage" with scenarios {
   correction = each(Remedy.all).command
   with_slips(() => {
-    older = log_contents()
+    older = log_paths.map(contents_of)
     _ = spinner(correction)
     for at, file in log_paths { write_file(file, older[at]) }
     remove_file("lab/readings.end")
@@ -326,7 +326,7 @@ fn with_any_damage(scene: fn()) {
   if fates.all(fate => fate is :lost) { return }
   with_log_moved(moves, file => {
     paths: List<Text> = [file, log_paths[1 - moves], "lab/readings.end", "lab/readings.seal"]
-    older = paths.map(path => read_file_bytes(path) else panic("the scene has that file"))
+    older = paths.map(contents_of)
     _ = spinner("log A NRM 2 4 6 8")
     expect file_with_log() == file
     for at, fate in fates { fate.befall(paths[at], older[at]) }

@@ -4,14 +4,15 @@ import server/scenarios { main_host, read_file_bytes }
 
 pub const log_paths: List<Text> = ["lab/readings.0", "lab/readings.1"]
 
+pub fn contents_of(path: Str) -> List<u8> {
+  read_file_bytes(path) else panic("the scene has that file")
+}
+
 // Returns the name and the contents of each file in a folder.
 pub fn files_in(folder: Str) -> List<(Text, List<u8>)> {
   names = main_host().run_function(() => io.list_names("./{folder}") catch e { panic("{e}") })
-  names.map(name => (name, read_file_bytes("{folder}/{name}") else panic("it was just listed")))
+  names.map(name => (name, contents_of("{folder}/{name}")))
 }
-
-// A missing file counts as empty, since opening the log creates it.
-pub fn log_contents() -> List<List<u8>> { log_paths.map(file => read_file_bytes(file) else []) }
 
 // Expects that just one of the two files has the records, and returns its path.
 pub fn file_with_log() -> Text {
@@ -22,7 +23,7 @@ pub fn file_with_log() -> Text {
 
 // Returns a log's contents without the zeros that pad it.
 pub fn written_part(file: Str) -> List<u8> {
-  var contents = read_file_bytes(file) else panic("the scene has a journal")
+  var contents = contents_of(file)
   while contents.last() == 0 { _ = contents.pop() }
   contents
 }

@@ -2,7 +2,7 @@
 // real main on a simulated machine.
 import server/scenarios { CommandResult, read_file_bytes, run_command, write_file }
 import ../main
-import ./files { file_with_log, log_paths, sync_files, written_part }
+import ./files { contents_of, file_with_log, log_paths, sync_files, written_part }
 
 // Runs a command on the journal lab. The tests write each command without that first argument.
 pub fn try_spinner(command: Str) -> CommandResult { run_command("lab {command}") }
@@ -110,8 +110,8 @@ pub fn kill_before_sync() {
 
 // Leaves the journal as a power cut would, halfway through writing a record for another specimen.
 pub fn tear_write() {
-  note = read_file_bytes("lab/readings.end") else panic("the scene has a journal")
-  seal = read_file_bytes("lab/readings.seal") else panic("the scene has a journal")
+  note = contents_of("lab/readings.end")
+  seal = contents_of("lab/readings.seal")
   _ = spinner("start torn-specimen --positions 1")
   file = file_with_log()  // That write may have moved it.
   contents = written_part(file)
