@@ -162,7 +162,7 @@ test "whatever fails while the log is moved, no reading is lost" with scenarios 
     tear_write()
 
     // An interrupted move can leave a stale copy in the old file, which damage.tests covers.
-    leftovers: List<Text> = [old_file, "lab/readings.torn"]
+    leftovers: List<Text> = ["lab/{old_file}", "lab/readings.torn"]
     expect_all_or_nothing(Action.finish_step.command, nearly_done_reads, leftovers)
   })
 }

@@ -1,8 +1,8 @@
 // Helpers that run commands, and the scenes that tests begin in. The tests in this folder run the
 // real main on a simulated machine.
-import server/scenarios { CommandResult, read_file_bytes, run_command, write_file }
+import server/scenarios { CommandResult, run_command }
 import ../main
-import ./files { contents_of, file_with_log, log_paths, sync_files, written_part }
+import ./files { contents_of, file_with_log, files_in, log_files, spoil, sync_files }
 
 // Runs a command on the journal lab. The tests write each command without that first argument.
 pub fn try_spinner(command: Str) -> CommandResult { run_command("lab {command}") }
@@ -24,10 +24,10 @@ pub fn failure(exit_code: Int, message: Str) -> CommandResult {
 
 // Expects the command to be refused for this reason, and to record nothing.
 pub fn expect_refusal(command: Str, reason: Str) {
-  seal = read_file_bytes("lab/readings.seal")
+  seal = contents_of("readings.seal")
   readings = spinner("readings A")
   expect try_spinner(command) == failure(1, reason)
-  expect spinner("readings A") == readings and read_file_bytes("lab/readings.seal") == seal
+  expect spinner("readings A") == readings and contents_of("readings.seal") == seal
 }
 
 pub fn already_counted(position: Int) -> Text {
@@ -110,15 +110,13 @@ pub fn kill_before_sync() {
 
 // Leaves the journal as a power cut would, halfway through writing a record for another specimen.
 pub fn tear_write() {
-  note = contents_of("lab/readings.end")
-  seal = contents_of("lab/readings.seal")
+  before = files_in("lab")
   _ = spinner("start torn-specimen --positions 1")
   file = file_with_log()  // That write may have moved it.
-  contents = written_part(file)
-  cut = contents.find_bytes("torn-specimen") else panic("the record was written")
-  write_file(file, contents[..cut])
-  write_file("lab/readings.end", note)
-  write_file("lab/readings.seal", seal)
+  at = contents_of(file).find_bytes("torn-specimen") else panic("the record was written")
+  spoil(file, :cut_to(at))
+  spoil("readings.end", :older(before))
+  spoil("readings.seal", :older(before))
 
   // Otherwise a later power cut could undo those edits.
   sync_files()
@@ -132,8 +130,8 @@ pub fn with_log_moved(moves: Int, scene: fn(Str)) {
     _ = spinner("background A NRM 1 1 1")
     if moves >= 1 { tear_write() }
     _ = spinner("log A NRM 1 2 4 6")
-    expect file_with_log() == log_paths[moves % 2]
+    expect file_with_log() == log_files[moves % 2]
     expect spinner("readings A") == nearly_done_readings
-    scene(log_paths[moves % 2])
+    scene(log_files[moves % 2])
   })
 }

@@ -2,14 +2,14 @@
 import file_details
 import io
 import sim
-import server/scenarios { CommandResult, main_host, remove_file, run_command, write_file }
-import ./files { files_in }
+import server/scenarios { CommandResult, main_host, run_command, write_file }
+import ./files { Files, files_in, spoil }
 import ./scenes { tear_write, try_spinner, with_step_nearly_done }
 
 // Puts these files in the folder `copy`, and runs the command there.
-fn run_on_copy(files: [(Text, List<u8>)], command: Str) -> CommandResult {
-  main_host().run_function(() => io.remove_tree("copy") catch e { panic("{e}") })
-  for (name, contents) in files { write_file("copy/{name}", contents) }
+fn run_on_copy(files: Files, command: Str) -> CommandResult {
+  main_host().run_function(() => io.remove_tree("copy"))
+  for name, contents in files { write_file("copy/{name}", contents) }
   run_command("copy {command}")
 }
 
@@ -33,43 +33,35 @@ fn Swap.make(self) {
   }
 }
 
-// What a command has to mend in a journal before it goes on.
-type Wear = nothing | unsealed_record | torn_write | lost_spare
-
-fn Wear.cause(self) {
-  match self {
-    :nothing => {}
-    :unsealed_record => remove_file("lab/readings.seal")
-    :torn_write => tear_write()
-    :lost_spare => remove_file("lab/readings.1")
-  }
-}
+// A command, and what it has to mend in the journal before it goes on.
+data Trial { command: Text, follows_torn_write: Bool = false, lost_file: Text? = none }
 
 const max_file_operations = 130
 
 // The other journal has A too, so it would accept each of these commands, with another answer.
 test "whenever a journal is swapped, a command works on just one of the two" with scenarios {
   swap = each(Swap.all)
-  (command, wear) = each(
-    ("log A NRM next 4 6 8", Wear.nothing),
-    ("log A NRM next 4 6 8", Wear.torn_write),
-    ("withdraw A NRM", Wear.lost_spare),
-    ("readings A", Wear.unsealed_record),
-    ("specimens", Wear.torn_write),
+  trial = each(
+    Trial { command: "log A NRM next 4 6 8" },
+    Trial { command: "log A NRM next 4 6 8", follows_torn_write: true },
+    Trial { command: "withdraw A NRM", lost_file: "readings.1" },
+    Trial { command: "readings A", lost_file: "readings.seal" },
+    Trial { command: "specimens", follows_torn_write: true },
   )
   operation = each(1..=max_file_operations)
   with_step_nearly_done(() => {
-    wear.cause()
+    if trial.follows_torn_write { tear_write() }
+    if trial.lost_file is some(file) { spoil(file, :lost) }
     expect run_command("two start A --positions 3").exit_code == 0
     expect run_command("two log A NRM 3 7 7 7").exit_code == 0
     before = [files_in("lab"), files_in("two")]
-    main_host().run_function(() => swap.prepare() catch e { panic("{e}") })
+    main_host().run_function(() => swap.prepare())
 
     (outcome, swapped) = sim.pause_at_file_operation(
       operation,
       1m,
-      () => try_spinner(command),
-      _ => main_host().run_function(() => swap.make() catch e { panic("{e}") }),
+      () => try_spinner(trial.command),
+      _ => main_host().run_function(() => swap.make()),
     )
 
     if operation == max_file_operations { expect swapped is none }  // So none was left out.
@@ -84,7 +76,7 @@ test "whenever a journal is swapped, a command works on just one of the two" wit
     // One journal is untouched. The other is as if the command had been given a copy of it.
     used = if after[0] == before[0] { 1 } else { 0 }
     expect after[1 - used] == before[1 - used]
-    expected = run_on_copy(before[used], command)
+    expected = run_on_copy(before[used], trial.command)
     expect (outcome.exit_code, outcome.stdout) == (0, expected.stdout)
     expect run_command("{folders[used]} readings A") == run_command("copy readings A")
   })
