@@ -12,13 +12,14 @@ table Specimen | text: Str | positions: Int {
 
 type Step = nrm | af10 | af20
 
-// 0 is the empty holder, and neither holder has a third position.
-type Place = Int where 0 <= it <= 3
+// A holder position, or 0 for the empty holder. Neither holder has a third position.
+type SlotNumber = Int where 0 <= it <= 3
 
+// A `log` with a position's number, or a `background`.
 data Attempt {
   specimen: Specimen,
   step: Step,
-  place: Place,
+  slot: SlotNumber,
   value: i8,
   replace: Bool,
   follows_torn_write: Bool,
@@ -27,8 +28,8 @@ data Attempt {
 fn Attempt.components(self) -> List<Int> { [Int(@value), 1 - Int(@value), 3 * Int(@value)] }
 
 fn Attempt.command(self) -> Text {
-  verb = if @place == 0 { "background" } else { "log" }
-  position = if @place == 0 { "" } else { "{@place}" }
+  verb = if @slot == 0 { "background" } else { "log" }
+  position = if @slot == 0 { "" } else { "{@slot}" }
   numbers = @components().map(n => "{n}").join(" ")
   flag = if @replace { "--replace" } else { "" }
   "{verb} {@specimen.text} {@step.name} {position} {numbers} {flag}"
@@ -36,12 +37,12 @@ fn Attempt.command(self) -> Text {
 
 type Fix = rename(Step, Step) | withdraw(Step) | restore(Step)
 
-type Request = log(Attempt) | next(Specimen, Step, value: i8) | fix(Specimen, Fix)
+type ModelCommand = log(Attempt) | next(Specimen, Step, value: i8) | fix(Specimen, Fix)
 
 // A reading that the model has accepted.
 data Kept { attempt: Attempt, name: Step, is_replaced: Bool = false, is_withdrawn: Bool = false }
 
-// One specimen's run, from the words of the spec and the ticket.
+// One specimen's run, from the words of SPEC.md, README.md and NOTES.md.
 data Model {
   specimen: Specimen,
   kept: List<Kept> = [],
@@ -59,17 +60,16 @@ fn Model.readings_of(self, step: Step) -> List<Int> {
   found
 }
 
-fn Model.counted(self, step: Step, place: Int) -> Int? {
-  @readings_of(step)
-    .first_where(at => @kept[at].attempt.place == place and not @kept[at].is_replaced)
+fn Model.counted(self, step: Step, slot: Int) -> Int? {
+  @readings_of(step).first_where(at => @kept[at].attempt.slot == slot and not @kept[at].is_replaced)
 }
 
 // Returns the exit code.
 fn Model.log(edit self, attempt: Attempt) -> Int {
-  earlier = @counted(attempt.step, attempt.place)
+  earlier = @counted(attempt.step, attempt.slot)
   if earlier is some(at) and @kept[at].attempt.value == attempt.value { return 0 }
-  if attempt.place > @specimen.positions or attempt.replace != (earlier is not none) { return 1 }
-  is_in_turn = @missing_positions(attempt.step).first() == attempt.place
+  if attempt.slot > @specimen.positions or attempt.replace != (earlier is not none) { return 1 }
+  is_in_turn = @missing_positions(attempt.step).first() == attempt.slot
   @last_in_turn = if is_in_turn { attempt } else { none }
   if earlier is some(at) { @kept[at].is_replaced = true }
   @kept.push(Kept { attempt, name: attempt.step })
@@ -83,7 +83,7 @@ fn Model.make(edit self, fix: Fix) -> Bool {
     :rename(from, to) => {
       moved = @readings_of(from)
       if moved.is_empty() or from == to { return false }
-      if moved.any(at => @counted(to, @kept[at].attempt.place) is not none) { return false }
+      if moved.any(at => @counted(to, @kept[at].attempt.slot) is not none) { return false }
       for at in moved { @kept[at].name = to }
     }
     :withdraw(step) => {
@@ -105,7 +105,7 @@ fn Model.make(edit self, fix: Fix) -> Bool {
 }
 
 fn Model.missing_positions(self, step: Step) -> List<Int> {
-  [1, 2][..@specimen.positions].filter(place => @counted(step, place) is none)
+  [1, 2][..@specimen.positions].filter(slot => @counted(step, slot) is none)
 }
 
 fn Model.progress(self, step: Step) -> Text {
@@ -115,15 +115,15 @@ fn Model.progress(self, step: Step) -> Text {
   "step incomplete: {count} of {@specimen.positions} positions, {background}"
 }
 
-fn Model.components(self, step: Step, place: Int) -> List<Int>? {
-  @kept[try @counted(step, place)].attempt.components()
+fn Model.components(self, step: Step, slot: Int) -> List<Int>? {
+  @kept[try @counted(step, slot)].attempt.components()
 }
 
 // The spec's rule in whole numbers, which gives the moment times the number of positions.
 fn Model.sums(self, step: Step) -> List<Int>? {
   var sums = (try @components(step, 0)).map(n => -n * @specimen.positions)
-  for place in 1..=@specimen.positions {
-    for axis, n in try @components(step, place) { sums[axis] += n }
+  for slot in 1..=@specimen.positions {
+    for axis, n in try @components(step, slot) { sums[axis] += n }
   }
 
   sums
@@ -154,7 +154,7 @@ expect nearest_figures(0, 1) == ["0.0%"] and nearest_figures(100, 1) == [">999.9
 // Returns the words that `status` may have for the step. Each is a list of those allowed there.
 fn Model.status_words(self, step: Step) -> List<List<Text>> {
   sums = @sums(step) else {
-    positions = @missing_positions(step).map(place => "{place}").join("-")
+    positions = @missing_positions(step).map(slot => "{slot}").join("-")
     background = if @counted(step, 0) is none { "background" } else { "" }
     return "{step.name} needs {positions} {background}".words().map(word => [word])
   }
@@ -165,9 +165,9 @@ fn Model.status_words(self, step: Step) -> List<List<Text>> {
   // Like the sums, each distance is multiplied by the number of positions.
   var words: List<List<Text>> = [[step.name], ["complete,"], ["scatter"]]
   background = @components(step, 0) else panic("it's complete")
-  for place in 1..=@specimen.positions {
+  for slot in 1..=@specimen.positions {
     var distance_squared = 0
-    for axis, n in @components(step, place) else panic("it's complete") {
+    for axis, n in @components(step, slot) else panic("it's complete") {
       distance_squared += ((n - background[axis]) * @specimen.positions - sums[axis]).pow(2)
     }
 
@@ -196,7 +196,7 @@ fn Model.summary_line(self) -> Text {
 }
 
 fn Kept.row(self) -> Text {
-  slot = if @attempt.place == 0 { "background" } else { "position {@attempt.place}" }
+  slot = if @attempt.slot == 0 { "background" } else { "position {@attempt.slot}" }
   var marks = List<Text>()
   if @is_replaced { marks.push("replaced") }
   if @is_withdrawn { marks.push("withdrawn") }
@@ -229,7 +229,7 @@ fn expect_next(edit model: Model, step: Step, value: i8) {
   var attempt = Attempt {
     specimen,
     step,
-    place: 0,
+    slot: 0,
     value,
     replace: false,
     follows_torn_write: false,
@@ -241,23 +241,23 @@ fn expect_next(edit model: Model, step: Step, value: i8) {
   var verb = "logged"
   if model.last_in_turn is some(last) and last.step == step and last.value == value {
     verb = "already logged"
-    attempt.place = last.place
+    attempt.slot = last.slot
   } else {
-    attempt.place = model.missing_positions(step).first() else {
+    attempt.slot = model.missing_positions(step).first() else {
       expect outcome == failure(1, "that step has a reading in every position")
       return
     }
 
-    for place in 1..=specimen.positions {
-      if model.counted(step, place) is some(at) and model.kept[at].attempt.value == value {
-        expect outcome == failure(1, already_counted(place))
+    for slot in 1..=specimen.positions {
+      if model.counted(step, slot) is some(at) and model.kept[at].attempt.value == value {
+        expect outcome == failure(1, already_counted(slot))
         return
       }
     }
   }
 
   expect model.log(attempt) == 0
-  line = "{verb} {specimen.text} {step.name} position {attempt.place} ({model.progress(step)})\n"
+  line = "{verb} {specimen.text} {step.name} position {attempt.slot} ({model.progress(step)})\n"
   expect (outcome.exit_code, outcome.stdout) == (0, line)
 }
 
@@ -294,12 +294,12 @@ fn expect_reports(models: [Model]) {
   expect spinner("specimens") == models.map(model => model.summary_line()).join("")
 }
 
-fn expect_like_model(requests: [Request]) {
+fn expect_like_model(commands: [ModelCommand]) {
   with_specimen(() => {
     _ = spinner("start A1 --positions 1")
     var models = Specimen.all.map(specimen => Model { specimen })
-    for at, request in requests {
-      match request {
+    for at, command in commands {
+      match command {
         :log(attempt) => {
           if attempt.follows_torn_write { tear_write() }
           expect try_spinner(attempt.command()).exit_code
@@ -318,32 +318,32 @@ fn expect_like_model(requests: [Request]) {
 }
 
 test "matches a simple model" (attempts: List<Attempt>) with scenarios {
-  expect_like_model(attempts.map(attempt => Request.log(attempt)))
+  expect_like_model(attempts.map(attempt => ModelCommand.log(attempt)))
 }
 
-test "matches a simple model, with corrections" (requests: List<Request>) with scenarios {
-  expect_like_model(requests)
+test "matches a simple model, with corrections" (commands: List<ModelCommand>) with scenarios {
+  expect_like_model(commands)
 }
 
 // On paper these are 81.25% and 31.25%, and floating point lands just below one of them.
 test "matches a simple model when a scatter is exactly halfway" with scenarios {
   values: List<i8> = each([-3, 0, 26], [43, 1, 21])
-  var requests = List<Request>()
-  for place, value in values {
-    requests.push(:log(Attempt {
+  var commands = List<ModelCommand>()
+  for slot, value in values {
+    commands.push(:log(Attempt {
       specimen: :a,
       step: :nrm,
-      place,
+      slot,
       value,
       replace: false,
       follows_torn_write: false,
     }))
   }
 
-  expect_like_model(requests)
+  expect_like_model(commands)
 }
 
-fn likely_request(edit rng: random.Rng) -> Request {
+fn likely_command(edit rng: random.Rng) -> ModelCommand {
   specimen = if rng.below(4) == 0 { Specimen.a1 } else { Specimen.a }
   step = Step.all[rng.below(3)]
   match rng.below(15) {
@@ -354,7 +354,7 @@ fn likely_request(edit rng: random.Rng) -> Request {
     else => :log(Attempt {
       specimen,
       step,
-      place: rng.below(3),
+      slot: rng.below(3),
       value: i8(rng.below(5) - 2),
       replace: rng.below(4) == 0,
       follows_torn_write: false,
@@ -364,7 +364,7 @@ fn likely_request(edit rng: random.Rng) -> Request {
 
 // Generated lists are mostly too short to correct a correction.
 test "matches a simple model over a long run" with scenarios {
-  var rng = random.new(each(0..20)), requests = List<Request>()
-  for _ in 0..250 { requests.push(likely_request(edit rng)) }
-  expect_like_model(requests)
+  var rng = random.new(each(0..20)), commands = List<ModelCommand>()
+  for _ in 0..250 { commands.push(likely_command(edit rng)) }
+  expect_like_model(commands)
 }
