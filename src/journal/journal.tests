@@ -14,6 +14,13 @@ fn record_event(folder: Path, specimen: Name, event: Event) -> Confirmation {
   record(folder, specimen, :exactly(event))
 }
 
+// Adds a record to the log in lab, without checking it or sealing it.
+pub fn append_raw(saved: [u8]) {
+  var log = wal.open_blocking("lab", log_name, _ => true)
+  log.append(saved)
+  ended(log)
+}
+
 test "replay gives each specimen its own readings, in order" {
   first = reading(:position(2), 1.0)
   second = reading(:background, 2.0)
@@ -103,9 +110,7 @@ test "a record that makes no sense is damage, and isn't skipped" {
   )
   _ = record_event("lab", "A", :started(2))
   _ = record_event("lab", "A", :measured(first))
-  var log = wal.open_blocking("lab", log_name, _ => true)
-  log.append(saved)
-  ended(log)
+  append_raw(saved)
 
   expect load("lab", "A") fails :damaged(:bad_record)
   expect load_all("lab") fails :damaged(:bad_record)
@@ -117,10 +122,8 @@ test "loading every run finds damage that other specimens' commands don't" {
   specimen = each("B", "never-started")
   _ = record_event("lab", "A", :started(2))
   _ = record_event("lab", "B", :started(2))
-  var log = wal.open_blocking("lab", log_name, _ => true)
-  log.append(bytes.encode(Entry { specimen, event }))
-  log.append(bytes.encode(Entry { specimen, event }))
-  ended(log)
+  append_raw(bytes.encode(Entry { specimen, event }))
+  append_raw(bytes.encode(Entry { specimen, event }))
 
   // The first of these checks records that aren't sealed yet, and A's load then seals them.
   expect load_all("lab") fails :damaged(:bad_record)
@@ -134,9 +137,7 @@ test "a correction that's doubled is damage, and isn't taken for a repeat" {
   _ = record_event("lab", "A", :started(2))
   _ = record_event("lab", "A", :measured(reading(:position(1), 1.0)))
   for correction in corrections[..last + 1] { _ = record_event("lab", "A", :corrected(correction)) }
-  var log = wal.open_blocking("lab", log_name, _ => true)
-  log.append(saved_for_a(:corrected(corrections[last])))
-  ended(log)
+  append_raw(saved_for_a(:corrected(corrections[last])))
 
   expect load("lab", "A") fails :damaged(:bad_record)
 }
@@ -180,9 +181,7 @@ test "a read-only journal can be read, with or without a seal" {
 test "a record that isn't sealed yet is only shown once it can be" {
   first = reading(:position(1), 1.0)
   _ = record_event("lab", "A", :started(2))
-  var log = wal.open_blocking("lab", log_name, _ => true)
-  log.append(saved_for_a(:measured(first)))
-  ended(log)
+  append_raw(saved_for_a(:measured(first)))
 
   if each(false, true) {
     make_read_only()

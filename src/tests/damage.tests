@@ -1,8 +1,8 @@
 // A damaged journal never passes for a sound one. It's refused, with advice, and left as it was.
+import journal { append_raw }
 import server/scenarios {
   CommandResult, main_host, power_loss, remove_file, run_command, write_file,
 }
-import server/wal { ended }
 import ./files {
   Files, Harm, contents_of, emptied, file_with_log, files_in, log_files, spoil, sync_files,
   written_part,
@@ -334,11 +334,7 @@ test "a changed byte, a zeroed spare or a stray record is reported with advice" 
         spoil("readings.0", :changed(contents_of("readings.0").size / 4))
       }
       1 => spoil("readings.1", :zeroed(4096))
-      else => main_host().run_function(() => {
-        var log = wal.open_blocking("lab", "readings", _ => true) catch e { panic("{e}") }
-        log.append("nonsense") catch e { panic("{e}") }
-        ended(log)
-      })
+      else => main_host().run_function(() => append_raw("nonsense"))
     }
 
     outcome = try_spinner("specimens")
