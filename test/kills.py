@@ -1,25 +1,21 @@
 #!/usr/bin/env python3
 """Four technicians share one journal, and their commands are killed at random moments."""
-import os
 import random
 import subprocess
 import time
 from concurrent.futures import ThreadPoolExecutor
 
-COMMAND = [os.environ["PROGRAM"], "lab"]
+from program import command_line, spinner
+
 POSITIONS = 6
 STEPS = 20
 
 
-def spinner(*arguments):
-    done = subprocess.run([*COMMAND, *arguments], capture_output=True, text=True, timeout=60)
-    assert done.returncode == 0, (arguments, done.stderr)
-    return done.stdout.splitlines()
-
-
 def log_despite_kill(rng, arguments):
     """Repeats the command only if it wasn't confirmed, as a technician would."""
-    process = subprocess.Popen([*COMMAND, *arguments], stdout=subprocess.PIPE, stderr=subprocess.PIPE)
+    process = subprocess.Popen(
+        command_line(*arguments), stdout=subprocess.PIPE, stderr=subprocess.PIPE
+    )
     time.sleep(rng.uniform(0, 0.01))
     process.kill()
     printed, errors = process.communicate()

@@ -1,18 +1,11 @@
 #!/usr/bin/env python3
 """A journal keeps every reading as it grows past 4 MiB, where a log is usually compacted."""
 import os
-import subprocess
+
+from program import spinner
 
 STEPS = 300
 BULKY_STEPS = 55
-
-
-def spinner(*arguments):
-    done = subprocess.run(
-        [os.environ["PROGRAM"], "lab", *arguments], capture_output=True, text=True, timeout=60
-    )
-    assert done.returncode == 0, done.stderr
-    return done.stdout.splitlines()
 
 
 def measure(levels):

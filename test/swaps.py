@@ -2,18 +2,13 @@
 """While readings are logged, another journal takes the place of theirs."""
 import os
 import random
-import subprocess
 import threading
 from pathlib import Path
 
+from program import spinner, try_spinner
+
 TRIES = 60
 MAX_READINGS = 50
-
-
-def spinner(*arguments):
-    return subprocess.run(
-        [os.environ["PROGRAM"], *arguments], capture_output=True, text=True, timeout=60
-    )
 
 
 def files(folder):
@@ -31,9 +26,9 @@ def swap_folders():
 
 
 def try_swap(swap, delay):
-    assert spinner("one", "start", "A", "--positions", "1").returncode == 0
+    spinner("start", "A", "--positions", "1", journal="one")
     for command in ("start B --positions 1", "background B NRM 0 0 0", "log B NRM 1 1 2 3"):
-        assert spinner("two", *command.split()).returncode == 0
+        spinner(*command.split(), journal="two")
 
     before = files("two")
     if swap is switch_link:
@@ -46,7 +41,7 @@ def try_swap(swap, delay):
     timer.start()
     confirmed = []
     for level in range(MAX_READINGS):
-        done = spinner("lab", "log", "A", f"T{level}", "next", "1", "2", "3")
+        done = try_spinner("log", "A", f"T{level}", "next", "1", "2", "3")
         if done.returncode != 0:
             assert done.returncode == 3 or "no specimen" in done.stderr, done
             break
@@ -54,9 +49,8 @@ def try_swap(swap, delay):
 
     timer.join()
     assert files("lab") == before, (swap.__name__, "the other journal was changed")
-    shown = spinner("one", "readings", "A")
-    assert shown.returncode == 0, shown
-    assert [line.split()[0] for line in shown.stdout.splitlines()[1:]] == confirmed, swap.__name__
+    shown = spinner("readings", "A", journal="one")
+    assert [line.split()[0] for line in shown[1:]] == confirmed, swap.__name__
 
 
 rng = random.Random(1)
