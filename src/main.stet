@@ -1,9 +1,9 @@
 // Reads the command line, runs the command, and turns its outcome into output and an exit code.
 import cli
 import io
-import journal
 import system
 import command/commands { Command }
+import journal/failures { Damage, Failure }
 import measurement/runs { Refusal }
 
 // Keeps a journal of spinner magnetometer readings, in the folder JOURNAL.
@@ -44,7 +44,7 @@ fn explain_refusal(refusal: Refusal) -> Text {
   }
 }
 
-table describe(damage: journal.Damage) -> Str {
+table describe(damage: Damage) -> Str {
   :emptied     => "is damaged: readings.0 and readings.1 have lost their records"
   :unreadable  => "is damaged: readings.0 or readings.1 has something that can't be read"
   :cut_short   => "is damaged: it has lost its end"
@@ -52,7 +52,7 @@ table describe(damage: journal.Damage) -> Str {
   :unlike_seal => "is damaged: it doesn't have the records that were confirmed"
 }
 
-fn explain_damage(damage: journal.Damage) -> Text {
+fn explain_damage(damage: Damage) -> Text {
   advice = "the journal {describe(damage)}, so keep its files and restore a backup"
   if damage is :bad_record {
     return "{advice}. If a later release has used it, try that one first"
@@ -63,7 +63,7 @@ fn explain_damage(damage: journal.Damage) -> Text {
   "{advice}. Or copy the folder, and then remove {obstacles} to go on with what's left"
 }
 
-fn explain_failure(failure: journal.Failure) -> Text {
+fn explain_failure(failure: Failure) -> Text {
   match failure {
     :no_journal => "there's no journal in that folder"
     :damaged(damage) => explain_damage(damage)
@@ -90,7 +90,7 @@ fn main() -> u8 {
   output = commands.run(options.journal.path(), options.command) catch e {
     return match e {
       Refusal(refusal) => stop(:refused, explain_refusal(refusal))
-      journal.Failure(failure) => stop(:journal_failed, explain_failure(failure))
+      Failure(failure) => stop(:journal_failed, explain_failure(failure))
     }
   }
 

@@ -1,10 +1,6 @@
 // The storage engine. A journal is a folder with one write-ahead log, which holds every specimen's
 // events in the order that they were confirmed, and a seal to check it by. Each call rebuilds a
 // specimen's run by replaying the log.
-//
-// No record is ever changed or dropped, but they don't stay in one file. After an interrupted
-// write, and now and then without one, opening the log copies it to its other file and erases the
-// old one.
 pub module
 
 import bytes { Bytes }
@@ -17,23 +13,10 @@ import measurement/events { Event, Request }
 import measurement/runs { Name, Reading, Refusal, Run }
 import server/wal
 import ./blanks { Blanks }
-import ./folders { HeldFolder }
+import ./checks { check_exists, check_intact, check_not_emptied, hold }
+import ./failures { Failure, access, failure_of_log }
+import ./layout { length_note, log_files, log_name }
 import ./seals { Audit, Tally }
-
-const log_name = "readings"
-
-// The files that the log takes turns to use.
-const log_files: List<Text> = ["{log_name}.0", "{log_name}.1"]
-
-// The file in which the log notes its length.
-const length_note = "{log_name}.end"
-
-// These files are only created once the log has a record.
-const signs_of_records: List<Text> = [length_note, seals.file_name]
-
-// A log with even one record is longer than this, and a file that the log would take for a new one
-// is shorter.
-const min_log_bytes = 32
 
 data Entry { specimen: Name, event: Event }
 Entry is Bytes { is_saved = true }
@@ -44,93 +27,6 @@ claim every entry: Entry {
 
 // An event, the run that includes it, and whether it was in the journal already.
 pub data Confirmation { event: Event, run: Run, was_repeat: Bool }
-
-// Why a journal can't be trusted.
-pub type Damage =
-  | emptied
-  | unreadable  // It fails the log's own checks.
-  | cut_short   // It's shorter than the log noted.
-  | bad_record  // A later release could have written it.
-  | unlike_seal
-
-// Returns the files that only stand in the way of going on with what's left of the journal.
-pub fn Damage.obstacles(self) -> List<Text> {
-  match self {
-    :cut_short => [length_note, seals.file_name]
-    :unlike_seal => [seals.file_name]
-    :emptied | :unreadable | :bad_record => []
-  }
-}
-
-pub type Failure =
-  | no_journal
-  | damaged(Damage)
-  | unavailable(reason: Text)  // Nothing was logged.
-  | unconfirmed                // The event may or may not be in the journal.
-
-// The log gives all damage the same cause, so only its words tell the kinds apart.
-fn failure_of_log(failure: error.Error) -> Failure {
-  claim (result is :damaged(_)) == (failure.cause is :damaged)
-
-  words = failure.operator_message()
-  if failure.cause is not :damaged { return :unavailable(words) }
-  if words.contains("is cut short") { return :damaged(:cut_short) }
-  :damaged(if words.contains("can't replay") { :bad_record } else { :unreadable })
-}
-
-// Runs file operations that log nothing, and reports their failures as the journal's.
-fn access<T>(work: fn() -> T fails io.Error | error.Error) -> T fails Failure {
-  work() catch e {
-    fail match e {
-      io.Error(cause) => Failure.unavailable("{cause}")
-      error.Error(cause) => failure_of_log(cause)
-    }
-  }
-}
-
-// Locks the journal's folder. A command does all of its work with the result as its file ports, so
-// that it can't stray into another journal that takes this one's place.
-fn hold(folder: Path) -> HeldFolder fails Failure {
-  HeldFolder(folder, log_files + signs_of_records) catch e {
-    fail if e.reason is :missing | :not_folder {
-      Failure.no_journal
-    } else {
-      Failure.unavailable("{e}")
-    }
-  }
-}
-
-fn has_any(folder: Path, files: [Text]) -> Bool {
-  for file in files {
-    if access(() => io.exists("{folder}/{file}")) { return true }
-  }
-
-  false
-}
-
-// Opening a log would create it, which a mistyped folder shouldn't do.
-fn check_exists(folder: Path) {
-  if not has_any(folder, log_files + signs_of_records) { fail Failure.no_journal }
-}
-
-// If both of its files are missing or all but empty, the log takes that for a creation that was
-// interrupted. It then begins afresh, and removes the note that shows that there were records.
-fn check_not_emptied(folder: Path) {
-  if not has_any(folder, signs_of_records) { return }
-  for file in log_files {
-    if access(() => io.stat("{folder}/{file}")) is some(stat) and stat.size >= min_log_bytes {
-      return
-    }
-  }
-
-  fail Failure.damaged(:emptied)
-}
-
-fn check_intact(audit: Audit) {
-  claim succeeds == audit.is_intact()
-
-  if not audit.is_intact() { fail Failure.damaged(:unlike_seal) }
-}
 
 // The specimens whose runs are to be rebuilt. Only their records are checked against the rules.
 type Scope = only(Name) | all
