@@ -1,129 +1,28 @@
 // The storage engine. A journal is a folder with one write-ahead log, which holds every specimen's
-// events in the order that they were confirmed, and a seal to check it by. Each call rebuilds a
-// specimen's run by replaying the log.
+// events in the order that they were confirmed, and a seal to check it by.
+//
+// Nothing is kept in memory between calls. Each locks the folder and replays the whole log: `load`
+// and `record` rebuild one specimen's run, and `load_all` rebuilds them all.
 pub module
 
-import bytes { Bytes }
+import bytes
 import error
 import io
 import system
 import tasks
 import unix { FileInfo }
 import measurement/events { Event, Request }
-import measurement/runs { Name, Reading, Refusal, Run }
+import measurement/runs { Name, Refusal, Run }
 import server/wal
 import ./blanks { Blanks }
 import ./checks { check_exists, check_intact, check_not_emptied, hold }
 import ./failures { Failure, access, failure_of_log }
 import ./layout { length_note, log_files, log_name }
+import ./replays { Entry, Replay, Scope, own_readings, started }
 import ./seals { Audit, Tally }
-
-data Entry { specimen: Name, event: Event }
-Entry is Bytes { is_saved = true }
-
-claim every entry: Entry {
-  identical(bytes.try_decode<Entry>(bytes.encode(entry)), some(entry))
-}
 
 // An event, the run that includes it, and whether it was in the journal already.
 pub data Confirmation { event: Event, run: Run, was_repeat: Bool }
-
-// The specimens whose runs are to be rebuilt. Only their records are checked against the rules.
-type Scope = only(Name) | all
-
-fn Scope.covers(self, specimen: Name) -> Bool {
-  match self {
-    :only(wanted) => specimen == wanted
-    :all => true
-  }
-}
-
-// The runs in a scope, as far as the journal has been replayed.
-type Replay {
-  scope: Scope,
-  audit: Audit,
-  runs: Map<Name, Run> = Map(),
-  entries: ProofOnly<List<Entry>> = proof_only([]),  // every specimen's, in the journal's order
-}
-  // A run has exactly its specimen's own readings, in order, and its own number of positions.
-  claim every specimen: Name {
-    if @scope.covers(specimen) {
-      identical(events.readings_of(@runs.get(specimen)), own_readings(@entries, specimen))
-        and @runs.has(specimen) == @entries.any(entry => entry.specimen == specimen)
-    }
-  }
-
-  claim every entry in @entries {
-    if @scope.covers(entry.specimen) and entry.event is :started(positions) {
-      @runs.get(entry.specimen)?.positions == positions
-    }
-  }
-
-  claim @runs.keys() == started(@entries, @scope)
-  claim @audit.seen.records == @entries.size
-
-// The specimens in this scope, in the order that they were started.
-spec fn started(entries: [Entry], scope: Scope) -> [Name] {
-  entries
-    .filter(entry => scope.covers(entry.specimen) and entry.event is :started(_))
-    .map(entry => entry.specimen)
-}
-
-spec fn own_readings(entries: [Entry], specimen: Name) -> [Reading] {
-  entries
-    .filter(entry => entry.specimen == specimen)
-    .flat_map(entry => events.readings_in(entry.event))
-}
-
-// Replays the next record. Returns false if it makes no sense, which the log reports as damage.
-fn Replay.add(edit self, saved: [u8]) -> Bool {
-  spec decoded = bytes.try_decode<Entry>(saved)
-  claim @scope == old @scope
-  claim if result {
-    decoded is some(entry) and identical(@entries, old @entries + [entry])
-  }
-
-  // Whatever could have been logged is replayed, and nothing else. So a record that damage has
-  // doubled can't double a reading, or bring back one that was replaced.
-  claim if decoded is some(entry) {
-    result
-      == (not @scope.covers(entry.specimen)
-        or events.may_follow((old @runs).get(entry.specimen), entry.event))
-  }
-
-  // A record has its effect on its own specimen's run, and on no other.
-  claim if result and decoded is some(entry) and @scope.covers(entry.specimen) {
-    @runs.get(entry.specimen) is some(run)
-      and events.is_filed((old @runs).get(entry.specimen), entry.event, run)
-  }
-
-  claim every other: Name {
-    decoded?.specimen == other or identical(@runs.get(other), (old @runs).get(other))
-  }
-
-  entry = bytes.try_decode<Entry>(saved) else return false
-  if @scope.covers(entry.specimen) {
-    if not (events.is_new(@runs.get(entry.specimen), entry.event) catch _ { false }) {
-      return false
-    }
-
-    if entry.event is :started(positions) {
-      @runs[entry.specimen] = Run(positions)
-    } else {
-      events.apply_to(edit @runs[entry.specimen], entry.event) catch _ { return false }
-    }
-  }
-
-  @audit.add(saved)
-  @entries = proof_only(@entries + [entry])
-  true
-}
-
-fn Replay.into_runs(take self) -> Map<Name, Run> {
-  claim identical(result, @runs)
-
-  @runs
-}
 
 // Whether the log has just the records that a seal vouches for, so that none can quietly be lost.
 // Only an archive goes without a seal.
@@ -178,7 +77,7 @@ fn replay_safely(folder: Path, scope: Scope) -> Replay fails Failure {
 
   check_not_emptied(folder)
   sealed = access(() => seals.read(folder))
-  var found = Replay { scope, audit: Audit(sealed) }
+  var found = Replay(scope, sealed)
 
   has_both_files = access(() => read_log(folder, edit found))
   check_intact(found.audit)
@@ -187,7 +86,7 @@ fn replay_safely(folder: Path, scope: Scope) -> Replay fails Failure {
   // An interrupted command has left a record that may not be on disk, and the technician will rely
   // on it once it's been shown. Another sync wouldn't do: if one has failed, later ones succeed
   // without saving what it lost. Opening the log copies it if need be.
-  var recovered = Replay { scope, audit: Audit(sealed) }
+  var recovered = Replay(scope, sealed)
   var log = wal.open_existing(folder, log_name, saved => recovered.add(saved)) catch e {
     if has_both_files and is_archive(sealed, e) { return found }
     fail failure_of_log(e)

@@ -138,7 +138,7 @@ pub fn apply(edit run: Run?, event: Event) fails Refusal {
   run = Run(positions)
 }
 
-// Like `apply`, for a run that has been started.
+// Like `apply`, for a run that has been started. Replay calls this to edit a run where it's kept.
 pub fn apply_to(edit run: Run, event: Event) fails Refusal {
   match event {
     :started(_) => fail Refusal.already_started(run.positions)
