@@ -9,7 +9,6 @@ import bytes
 import error
 import io
 import system
-import tasks
 import unix { FileInfo }
 import measurement/events { Event, Request }
 import measurement/runs { Name, Refusal, Run }
@@ -20,6 +19,7 @@ import ./failures { Failure, access, failure_of_log }
 import ./layout { length_note, log_files, log_name }
 import ./replays { Entry, Replay, Scope, own_readings, started }
 import ./seals { Audit, Tally }
+import ./writing { is_synced, open_log, run_and_close, wait_for_disk }
 
 // An event, the run that includes it, and whether it was in the journal already.
 pub data Confirmation { event: Event, run: Run, was_repeat: Bool }
@@ -87,30 +87,15 @@ fn replay_safely(folder: Path, scope: Scope) -> Replay fails Failure {
   // on it once it's been shown. Another sync wouldn't do: if one has failed, later ones succeed
   // without saving what it lost. Opening the log copies it if need be.
   var recovered = Replay(scope, sealed)
-  var log = wal.open_existing(folder, log_name, saved => recovered.add(saved)) catch e {
+  var log = open_log(folder, saved => recovered.add(saved)) catch e {
     if has_both_files and is_archive(sealed, e) { return found }
     fail failure_of_log(e)
   }
 
   check_intact(recovered.audit)
-  log.disable_checkpoints()
-  with wal.Wal = edit log {
-    tasks.cancel_when(() => wait_for_disk(), () => wal.run_writer(_ => false, _ => true))
-  }
-
+  with wal.Wal = edit log { run_and_close(() => wait_for_disk()) }
   if recovered.audit.seen != sealed { access(() => seal(folder, recovered.audit.seen)) }
   recovered
-}
-
-// Whether the log has said that everything written to it is on disk.
-spec fn is_synced() -> Bool {
-  last wal.last_seq returned newest and wal.wait_synced(newest) returned true
-}
-
-fn wait_for_disk() {
-  claim succeeds == is_synced()
-
-  if not wal.wait_synced(wal.last_seq()) { fail Failure.unconfirmed }
 }
 
 // Replays the journal, and returns the specimen's run.
@@ -205,14 +190,10 @@ pub fn record(folder: Path, specimen: Name, request: Request) -> Confirmation
     var found = replay.into_runs()
     entry = Entry { specimen, event: events.resolve(found.get(specimen), request) }
 
-    // A `BlockingLog` would be simpler, but only `run_writer` notes the log's length as it closes.
-    var log = access(() => wal.open_existing(folder, log_name, _ => true))
-    log.disable_checkpoints()
+    // The records have just been replayed, so this accepts each without looking at it.
+    var log = access(() => open_log(folder, _ => true))
     confirmation = with wal.Wal = edit log {
-      tasks.cancel_when(
-        () => append(found.swap_remove(specimen), entry),
-        () => wal.run_writer(_ => false, _ => true),
-      )
+      run_and_close(() => append(found.swap_remove(specimen), entry))
     }
 
     tally = if confirmation.was_repeat { earlier } else { earlier.followed_by(bytes.encode(entry)) }
