@@ -50,6 +50,15 @@ internal fn check_not_emptied(folder: Path) {
   fail Failure.damaged(:emptied)
 }
 
+internal fn missing_log_files(folder: Path) -> List<Path> {
+  var missing = List<Path>()
+  for file in log_files {
+    if not has_any(folder, [file]) { missing.push("{folder}/{file}") }
+  }
+
+  missing
+}
+
 internal fn check_intact(audit: Audit) {
   claim succeeds == audit.is_intact()
 

@@ -14,9 +14,9 @@ import measurement/events { Event, Request }
 import measurement/runs { Name, Refusal, Run }
 import server/wal
 import ./blanks { Blanks }
-import ./checks { check_exists, check_intact, check_not_emptied, hold }
+import ./checks { check_exists, check_intact, check_not_emptied, hold, missing_log_files }
 import ./failures { Failure, access, failure_of_log }
-import ./layout { length_note, log_files, log_name }
+import ./layout { length_note, log_name }
 import ./replays { Entry, Replay, Scope, own_readings, started }
 import ./seals { Audit, Tally }
 import ./writing { is_synced, open_log, run_and_close, wait_for_disk }
@@ -46,23 +46,16 @@ fn seal(folder: Path, tally: Tally) {
   seals.write(folder, tally)
 }
 
-// Replays the log without changing it. Returns false if either of its files is missing, and was
-// read as the empty one that opening the log would put there.
-fn read_log(folder: Path, edit replay: Replay) -> Bool {
+// Replays the log without changing it. A missing file is read as the empty one that opening the log
+// would put there.
+fn read_log(folder: Path, missing: [Path], edit replay: Replay) {
   claim replay.scope == old replay.scope
 
-  var missing = List<Path>()
-  for file in log_files {
-    if not io.exists("{folder}/{file}") { missing.push("{folder}/{file}") }
-  }
-
   if missing.is_empty() {
-    wal.read(folder, log_name, saved => replay.add(saved))
-    return true
+    return wal.read(folder, log_name, saved => replay.add(saved))
   }
 
   with Disk = Blanks { folder, missing } { wal.read(folder, log_name, saved => replay.add(saved)) }
-  false
 }
 
 // Replays the journal, for a caller that holds its folder. It's only changed if it has records that
@@ -77,9 +70,11 @@ fn replay_safely(folder: Path, scope: Scope) -> Replay fails Failure {
 
   check_not_emptied(folder)
   sealed = access(() => seals.read(folder))
-  var found = Replay(scope, sealed)
+  missing = missing_log_files(folder)
+  has_both_files = missing.is_empty()
 
-  has_both_files = access(() => read_log(folder, edit found))
+  var found = Replay(scope, sealed)
+  access(() => read_log(folder, missing, edit found))
   check_intact(found.audit)
   if has_both_files and found.audit.seen == sealed { return found }
 
