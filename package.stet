@@ -6,7 +6,10 @@ folder src/measurement restricted
 // The storage engine.
 folder src/journal trusted
 
-// The commands, and what they print.
+// The words of every report, confirmation and error.
+folder src/wording trusted
+
+// The commands, and what each does to the journal.
 folder src/command trusted
 
 // All that this program may access. If its code needs more, stet check says what to add.

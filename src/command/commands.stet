@@ -6,7 +6,7 @@ import journal
 import measurement/events { Event, Request }
 import measurement/moments { Component, Vector }
 import measurement/runs { Correction, Name, Position, Reading, Slot }
-import ./reports
+import wording/reports
 
 pub type Command =
   // begin a specimen's run, and create the journal if it's new

@@ -1,4 +1,6 @@
-// The text that commands print.
+// What `status`, `specimens`, `readings`, `steps` and `export` print.
+pub module
+
 import csv
 import printf
 import unicode
