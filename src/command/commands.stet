@@ -5,7 +5,8 @@ import cli
 import journal
 import measurement/events { Event, Request }
 import measurement/moments { Component, Vector }
-import measurement/runs { Correction, Name, Position, Reading, Slot }
+import measurement/runs { Name, Position, Reading, Slot }
+import wording/confirmations
 import wording/reports
 
 pub type Command =
@@ -154,20 +155,20 @@ pub fn run(folder: Path, command: Command) -> Text {
   }
 
   match command {
-    :start(specimen, holder) => start(folder, specimen, holder.positions)
+    :start(specimen, holder) => record(folder, specimen, :exactly(:started(holder.positions)))
     :log(specimen, step, :number(position), x, y, z, logging) => {
       reading = Reading { step, slot: :position(position), moment: Vector { x, y, z } }
-      log(folder, specimen, request_to_log(reading, logging))
+      record(folder, specimen, request_to_log(reading, logging))
     }
     :log(specimen, step, :next, x, y, z, _) =>
-      log(folder, specimen, :next(step, Vector { x, y, z }))
+      record(folder, specimen, :next(step, Vector { x, y, z }))
     :background(specimen, step, x, y, z, logging) => {
       reading = Reading { step, slot: :background, moment: Vector { x, y, z } }
-      log(folder, specimen, request_to_log(reading, logging))
+      record(folder, specimen, request_to_log(reading, logging))
     }
-    :rename(specimen, from, to) => correct(folder, specimen, :rename(from, to))
-    :withdraw(specimen, step) => correct(folder, specimen, :withdraw(step))
-    :restore(specimen, step) => correct(folder, specimen, :restore(step))
+    :rename(specimen, from, to) => record(folder, specimen, :exactly(:corrected(:rename(from, to))))
+    :withdraw(specimen, step) => record(folder, specimen, :exactly(:corrected(:withdraw(step))))
+    :restore(specimen, step) => record(folder, specimen, :exactly(:corrected(:restore(step))))
     :specimens => reports.specimens(journal.load_all(folder))
     :status(specimen) => reports.status(journal.load(folder, specimen))
     :readings(specimen) => reports.readings(journal.load(folder, specimen))
@@ -176,49 +177,16 @@ pub fn run(folder: Path, command: Command) -> Text {
   }
 }
 
-fn start(folder: Path, specimen: Name, positions: Position) -> Text {
-  confirmation = journal.record(folder, specimen, :exactly(:started(positions)))
-  verb = if confirmation.was_repeat { "already started" } else { "started" }
-  "{verb} {specimen} with {positions.with_noun("position", "positions")}\n"
-}
-
 fn request_to_log(reading: Reading, logging: Logging) -> Request {
   :exactly(if logging.replace { :remeasured(reading) } else { :measured(reading) })
 }
 
-fn log(folder: Path, specimen: Name, request: Request) -> Text {
-  proved require request is :next(_, _) | :exactly(:measured(_) | :remeasured(_))
-
-  claim before reports.progress(logged, step) {
+// Has the journal log what's requested, and returns the line that confirms it.
+fn record(folder: Path, specimen: Name, request: Request) -> Text {
+  claim if succeeds {
     last journal.record returned confirmation
-      and confirmation.event is :measured(reading) | :remeasured(reading)
-      and step == reading.step
-      and identical(logged, confirmation.run)
+      and result == confirmations.line(specimen, confirmation)
   }
 
-  confirmation = journal.record(folder, specimen, request)
-  :measured(reading) | :remeasured(reading) =
-    confirmation.event else panic("a reading was requested")
-  verb = if confirmation.was_repeat { "already logged" } else { "logged" }
-  progress = reports.progress(confirmation.run, reading.step)
-  "{verb} {specimen} {reading.step} {reports.slot_name(reading.slot)} ({progress})\n"
-}
-
-fn correct(folder: Path, specimen: Name, correction: Correction) -> Text {
-  claim before reports.progress(corrected, step) {
-    correction is :rename(_, name) | :restore(name)
-      and step == name
-      and last journal.record returned confirmation
-      and identical(corrected, confirmation.run)
-  }
-
-  confirmation = journal.record(folder, specimen, :exactly(:corrected(correction)))
-  line = match correction {
-    :rename(from, to) =>
-      "renamed {specimen} {from} to {to} ({reports.progress(confirmation.run, to)})\n"
-    :withdraw(step) => "withdrawn {specimen} {step}\n"
-    :restore(step) => "restored {specimen} {step} ({reports.progress(confirmation.run, step)})\n"
-  }
-
-  if confirmation.was_repeat { "already {line}" } else { line }
+  confirmations.line(specimen, journal.record(folder, specimen, request))
 }

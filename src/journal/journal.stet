@@ -162,6 +162,7 @@ pub fn record(folder: Path, specimen: Name, request: Request) -> Confirmation
     last append returned confirmation and identical(result, confirmation)
   }
 
+  claim if succeeds and request is :exactly(event) { identical(result.event, event) }
   claim if fails Refusal(_) { events.resolve failed _ or append failed _ }
 
   // It's sealed once it's on disk, and only confirmed after that.

@@ -7,22 +7,11 @@ import unicode
 import measurement/filing { Label, Place }
 import measurement/runs { CompletedStep, Gap, Name, Reading, Run, Slot, Standing }
 
-pub fn slot_name(slot: Slot) -> Text {
+internal fn slot_name(slot: Slot) -> Text {
   match slot {
     :position(position) => "position {position}"
     :background => "background"
   }
-}
-
-// Says whether a step is complete, or else how far it has got.
-pub fn progress(run: Run, step: Name) -> Text {
-  claim (result == "step complete") == run.is_complete(step)
-
-  if run.moment_at(step) is not none { return "step complete" }
-  slots = run.filing.slots_in(:under(step))
-  positions_read = slots.count(slot => slot is :position(_))
-  background = if slots.has(:background) { "background read" } else { "no background" }
-  "step incomplete: {positions_read} of {run.positions} positions, {background}"
 }
 
 // A percentage that's this large would be rounded to more than 999.9.
