@@ -111,8 +111,10 @@ pub fn Run.new(positions: Position) -> Run {
   Run { positions }
 }
 
+// This spells out `has_slot` on purpose, so that one slip can't change both the code and its
+// claims.
 fn Run.check_slot(self, slot: Slot) {
-  claim fails == (slot is :position(position) and position > @positions)
+  claim succeeds == @has_slot(slot)
 
   if slot is :position(position) and position > @positions {
     fail Refusal.no_such_position(@positions)
@@ -138,8 +140,7 @@ fn Run.positions_read(self, step: Name) -> List<Position> {
 pub fn Run.is_new(self, reading: Reading) -> Bool fails Refusal {
   spec earlier = @latest(reading.step, reading.slot)
   claim fails
-    == ((reading.slot is :position(position) and position > @positions)
-      or (earlier is some(moment) and moment != reading.moment))
+    == (not @has_slot(reading.slot) or (earlier is some(moment) and moment != reading.moment))
   claim if succeeds { result == not @was_read(reading.step, reading.slot) }
 
   @check_slot(reading.slot)
@@ -151,8 +152,7 @@ pub fn Run.is_new(self, reading: Reading) -> Bool fails Refusal {
 // Like `is_new`, for a reading that's meant to take the place of an earlier one.
 pub fn Run.is_new_replacement(self, reading: Reading) -> Bool fails Refusal {
   spec earlier = @latest(reading.step, reading.slot)
-  claim fails
-    == ((reading.slot is :position(position) and position > @positions) or earlier is none)
+  claim fails == (not @has_slot(reading.slot) or earlier is none)
   claim if succeeds { result == (earlier != reading.moment) }
 
   @check_slot(reading.slot)
@@ -162,7 +162,7 @@ pub fn Run.is_new_replacement(self, reading: Reading) -> Bool fails Refusal {
 
 // Adds a reading that has been logged. One that it replaces stays among the raw readings.
 pub fn Run.add(edit self, reading: Reading) fails Refusal {
-  claim fails == (reading.slot is :position(position) and position > @positions)
+  claim succeeds == @has_slot(reading.slot)
   claim identical(@readings, if succeeds { old @readings + [reading] } else { old @readings })
   claim @positions == old @positions
   claim if succeeds { @last_correction is none }
