@@ -123,13 +123,3 @@ pub fn Run.correct(edit self, correction: Correction) fails Refusal {
 
   @last_correction = correction
 }
-
-// Any step can be withdrawn, and restoring it then puts every reading back where it was.
-pub fn restoring_undoes_withdrawing(run: Run, step: Name) -> Bool {
-  claim result == run.has_readings(step)
-
-  var corrected = copy run
-  corrected.correct(:withdraw(step)) catch _ { return false }
-  corrected.correct(:restore(step)) catch _ { return false }
-  corrected.filing.labels == run.filing.labels
-}

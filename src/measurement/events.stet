@@ -146,24 +146,3 @@ pub fn apply_to(edit run: Run, event: Event) fails Refusal {
     :corrected(correction) => run.correct(correction)
   }
 }
-
-// Whatever is logged can be replayed, so no command can leave a journal that won't open.
-pub fn new_event_replays(take run: Run?, event: Event) -> Bool {
-  claim result
-
-  if not (is_new(run, event) catch _ { false }) { return true }
-  apply(edit run, event) catch _ { return false }
-  true
-}
-
-// Making a request again, as a technician does after a crash, confirms the same event and logs
-// nothing more.
-pub fn rerun_is_repeat(take run: Run?, request: Request) -> Bool {
-  claim result
-
-  event = resolve(run, request) catch _ { return true }
-  if not (is_new(run, event) catch _ { false }) { return true }
-  apply(edit run, event) catch _ { return false }
-  again = resolve(run, request) catch _ { return false }
-  again == event and not (is_new(run, again) catch _ { true })
-}

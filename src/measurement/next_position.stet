@@ -109,9 +109,3 @@ pub fn Run.next_position(self, step: Name, moment: Raw) -> Position fails Refusa
   if @position_with(step, moment) is some(position) { fail Refusal.already_counted(position) }
   due
 }
-
-// The position that's due is the first that `status` lists, and there's none if it lists none.
-pub proof fn due_position_is_listed_first(run: Run, step: Name) {
-  claim run.due_position(step)
-    == if run.standing(step) is :incomplete(gaps, _) { gaps.first()?.first } else { none }
-}

@@ -2,7 +2,7 @@
 // complete.
 pub module
 
-part corrections, next_position, standings
+part corrections, next_position, standings, theorems
 
 import ./filing { Filing, Label, Place }
 import ./moments { Raw, Vector }

@@ -61,9 +61,3 @@ pub fn Run.standing(self, step: Name) -> Standing {
 
   :incomplete(find_gaps(@positions_read(step).sorted(), @positions), background is none)
 }
-
-// `status` shows the first of these lists, and `export` the second.
-pub proof fn complete_exactly_if_exported(run: Run, name: Name) {
-  claim (run.steps().has(name) and run.standing(name) is :complete(_))
-    == run.completed_steps().any(step => step.name == name)
-}
