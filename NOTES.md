@@ -20,7 +20,7 @@ None.
 - Readings are already in the specimen's axes. Nothing is rotated by holder position, and no unit is assumed.
 - Each component has to be from -1e30 to 1e30, so that no mean can overflow. Values are compared as numbers, so 1.0 equals 1 and -0 equals 0.
 - A specimen's number of positions can't be changed once its run is started.
-- A step's readings may come in any order, even between another step's. A step that a crash interrupted counts once its missing readings are logged.
+- A step's readings may come between another step's. A step that a crash interrupted counts once its missing readings are logged.
 - A position that's neither a number from 1 up nor `next` is a mistake in the command line.
 - A rerun of `next` is recognized whether `next` or that number was typed the first time, and even if the step now has every position.
 - When `next` is refused for equal values, the message names the lowest position that has them. If the step has every position, that's the reason given instead.
@@ -28,9 +28,7 @@ None.
 **Corrections**
 - A step has the readings that are now under its name, replaced ones included and withdrawn ones not. A moved or restored reading is repeated, refused or replaced under its present name.
 - After a rename or a withdrawal the old name is free, so logging under it begins a new step and replaces nothing.
-- A rename is refused if both steps have a background or the same position, even with equal values.
 - A withdrawal stays with the name that it was made under, even if that name's later readings are renamed.
-- A correction that's a repeat prints its line with `already ` in front.
 
 **Reports**
 - In `readings`, `now NAME` gives the name that a reading is under, or was withdrawn under, if that isn't the one that it was logged with.
